@@ -1,0 +1,131 @@
+// Walks folders on the disk, and reports each link in them once, even if the folders overlap.
+// Symbolic links aren't followed.
+import file_details
+import file_trees
+import io
+import system { FsError }
+import unix { Metadata }
+import ./tally { ByteCount, FileId, Link, Status }
+
+const block_bytes = 512  // the unit of st_blocks, on every file system
+
+// Each `enter` is matched by a `leave`, and the steps between them belong to that folder. A path
+// begins with the top folder, spelled as the user gave it.
+pub type Step =
+  | enter(path: Str, own_blocks: Link)
+  | file(path: Str, link: Link)  // anything that isn't a folder
+  | unreadable                   // the folder itself, or an entry in it
+  | leave
+
+pub data Problem { path: Text, reason: FsError }
+
+pub type Walker {
+  pub readonly problems: List<Problem> = [],
+  walk_number: Int = 0,
+  visited: Map<FileId, Int> = Map(),  // the number of the walk that entered each folder
+  open_folders: List<Text> = [],
+}
+
+pub fn Walker.new() -> Walker { Walker {} }
+
+// Walks `top`, apart from the folders that this walker has already been through. Fails if `top`
+// isn't a folder. What can't be read is a step and a problem, and not a failure.
+pub fn Walker.walk<E>(edit self, top: Path, visit: fn(Step) fails E) {
+  top_name = top.display()
+  metadata = file_details.metadata(top, follow: true) else fail io.error(top, :missing)
+  if metadata.kind is not :folder { fail io.error(top, :not_folder) }
+  if @visited.has(id_of(metadata)) { return }
+
+  own_blocks = link_of(metadata) else fail io.error(top, :too_large)
+  @walk_number += 1
+  @enter(top_name, own_blocks, visit)
+  @walk_below(top, visit) catch io.Error(e) {
+    @leave_until(top_name, visit)
+    @report(top_name, e.reason, visit)
+  }
+
+  while @open_folders.pop() is not none { visit(:leave) }
+}
+
+fn Walker.walk_below<E>(edit self, top: Path, visit: fn(Step) fails E) {
+  prefix = with_slash(top.display())
+  file_trees.walk_in(io.Folder.open_to_read(top), entry => {
+    // The library has no :leaving for a folder that fails, so paths say when a folder is done.
+    if entry.event is :leaving(_) { return :enter }
+
+    path = prefix + system.decode_file_name(entry.relative_path)
+    @leave_until(path, visit)
+    @examine(entry, path, visit) catch io.Error(e) {
+      @report(path, e.reason, visit)
+      :skip
+    }
+  })
+}
+
+fn Walker.examine<E>(
+  edit self,
+  entry: file_trees.WalkEntry,
+  path: Str,
+  visit: fn(Step) fails E,
+) -> file_trees.WalkAction {
+  if entry.event is :failed(reason) { fail file_trees.error_at(entry, reason) }
+
+  // An entry that was removed since the listing holds no space.
+  metadata = file_trees.metadata_of(entry) else return :skip
+  is_folder = metadata.kind is :folder
+  if is_folder != (entry.event is :found(:folder)) { fail file_trees.error_at(entry, :changed) }
+
+  link = link_of(metadata) else fail file_trees.error_at(entry, :too_large)
+  if not is_folder {
+    visit(:file(path, link))
+    return :skip
+  }
+
+  if @visited.get(link.file) is some(earlier_walk) {
+    // One walk meets a folder twice only if it was moved meanwhile.
+    if earlier_walk == @walk_number { fail file_trees.error_at(entry, :changed) }
+    return :skip
+  }
+
+  @enter(path, link, visit)
+  :enter
+}
+
+fn Walker.enter<E>(edit self, path: Str, own_blocks: Link, visit: fn(Step) fails E) {
+  @visited[own_blocks.file] = @walk_number
+  @open_folders.push(path)
+  visit(:enter(path, own_blocks))
+}
+
+// Leaves the open folders that `path` isn't in. The top one stays open.
+fn Walker.leave_until<E>(edit self, path: Str, visit: fn(Step) fails E) {
+  while @open_folders.size > 1 and not is_at_or_below(path, @open_folders[@open_folders.size - 1]) {
+    _ = @open_folders.pop()
+    visit(:leave)
+  }
+}
+
+fn Walker.report<E>(edit self, path: Str, reason: FsError, visit: fn(Step) fails E) {
+  @problems.push(Problem { path, reason })
+  visit(:unreadable)
+}
+
+fn id_of(metadata: Metadata) -> FileId { FileId { device: metadata.device, inode: metadata.inode } }
+
+// Returns none if the file system reports an impossible number of blocks.
+fn link_of(metadata: Metadata) -> Link? {
+  bytes = try ByteCount.of(try metadata.blocks.checked_mul(block_bytes))
+
+  // A folder's count includes `.` and its subfolders' `..`, which don't keep it alive.
+  link_count = if metadata.kind is :folder { 1 } else { metadata.links }
+  Link { file: id_of(metadata), status: Status { bytes, link_count, changed: metadata.changed } }
+}
+
+fn with_slash(folder: Str) -> Text {
+  if folder.ends_with("/") { folder } else { "{folder}/" }
+}
+
+fn is_at_or_below(path: Str, folder: Str) -> Bool {
+  rest = path.strip_prefix(folder) else return false
+  rest.is_empty() or rest.starts_with("/")
+}

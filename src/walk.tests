@@ -1,0 +1,92 @@
+import system { FakeDisk }
+import ./disks { at, make_file }
+
+with Fs, Disk, FileInfo, FileControl = FakeDisk.new()
+
+fn describe(step: Step) -> Text {
+  match step {
+    :enter(path, _) => "{path}("
+    :file(path, link) => "{path}={link.status.bytes}x{link.status.link_count}"
+    :unreadable => "?"
+    :leave => ")"
+  }
+}
+
+fn Walker.steps(edit self, top: Path) -> Text {
+  var steps = List<Text>()
+  @walk(top, step => steps.push(describe(step)))
+  steps.join(" ")
+}
+
+test "a walk nests folders, and gives each link's blocks and count" {
+  make_file(513, ["t/a/f", "t/ab/g"])
+  make_file(0, ["t/z"])
+  var walker = Walker.new()
+  expect walker.steps("t") == "t( t/a( t/a/f=1024x2 ) t/ab( t/ab/g=1024x2 ) t/z=0x1 )"
+  expect walker.problems.is_empty()
+}
+
+test "a symbolic link is counted itself, and isn't followed" {
+  make_file(5000, ["elsewhere/f"])
+  io.make_folders("t")
+  file_details.make_symlink("../elsewhere", "t/link")
+  var walker = Walker.new()
+  expect walker.steps("t/") == "t/( t/link=512x1 )"
+}
+
+test "folders that overlap are walked once, in either order" {
+  make_file(1, ["t/a/f"])
+  var outer_first = Walker.new(), inner_first = Walker.new()
+  expect outer_first.steps("t") == "t( t/a( t/a/f=512x1 ) )"
+  expect outer_first.steps("t/a") == "" and outer_first.steps("t/a/..") == ""
+  expect inner_first.steps("t/a") == "t/a( t/a/f=512x1 )"
+  expect inner_first.steps("t") == "t( )"
+  expect outer_first.problems.is_empty() and inner_first.problems.is_empty()
+}
+
+test "what can't be read belongs to the nearest folder, and the walk goes on" {
+  for name in ["t/closed/f", "t/listed/f", "t/listed/sub/f", "t/open/f"] { make_file(1, [name]) }
+  file_details.chmod("t/closed", 0)
+  file_details.chmod("t/listed", 0o400)
+  var walker = Walker.new()
+  expect walker.steps("t") == "t( t/closed( ? ) t/listed( ? ? ) t/open( t/open/f=512x1 ) )"
+  expect walker.problems
+    == ["t/closed", "t/listed/f", "t/listed/sub"].map(path => Problem { path, reason: :denied })
+}
+
+test "a top folder that can't be read is a problem, and one that isn't there is a failure" {
+  make_file(1, ["t/f", "plain"])
+  file_details.chmod("t", 0)
+  var walker = Walker.new()
+  expect walker.steps("t") == "t( ? )"
+  expect walker.steps("gone") fails io.Error { reason: :missing, .. }
+  expect walker.steps("plain") fails io.Error { reason: :not_folder, .. }
+}
+
+// Walks t, and makes a change just after the walk has met the file at `trigger`.
+fn steps_with_change(trigger: Str, change: fn() fails io.Error) -> Text {
+  var walker = Walker.new(), steps = List<Text>()
+  walker.walk("t", step => {
+    steps.push(describe(step))
+    if step is :file(path, _) and path == trigger { change() }
+  })
+
+  steps.join(" ")
+}
+
+test "a folder that's moved ahead of the walk isn't walked again" {
+  for name in ["t/a/f", "t/b", "t/c/g"] { make_file(1, [name]) }
+  expect steps_with_change("t/b", () => io.rename("t/a", "t/c/a"))
+    == "t( t/a( t/a/f=512x1 ) t/b=512x1 t/c( ? t/c/g=512x1 ) )"
+}
+
+test "a file that's removed after the listing is left out, and one that became a folder is unread" {
+  for name in ["t/a", "t/b", "t/c"] { make_file(1, [name]) }
+  steps = steps_with_change("t/a", () => {
+    io.remove("t/b")
+    io.remove("t/c")
+    io.make_folders("t/c")
+  })
+
+  expect steps == "t( t/a=512x1 ? )"
+}
