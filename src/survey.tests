@@ -1,0 +1,50 @@
+import file_details
+import system { FakeDisk }
+import ./disks { make_file }
+
+with Fs, Disk, FileInfo, FileControl = FakeDisk.new()
+
+const folder = 4096
+
+fn row(path: Str, private: Int, shared: Int = 0, is_complete: Bool = true) -> Row {
+  Row { path, totals: Totals { private, shared, is_complete } }
+}
+
+test "a file is private to the nearest folder that has all its links, and those above" {
+  make_file(512, ["t/a/x/one", "t/a/y/one", "t/a/y/again"])
+  make_file(1024, ["t/b/two", "elsewhere/two"])
+  expect survey("t").rows == [
+    row("t", 5 * folder + 512, shared: 1024),
+    row("t/a", 3 * folder + 512),
+    row("t/a/x", folder, shared: 512),
+    row("t/a/y", folder, shared: 512),
+    row("t/b", folder, shared: 1024),
+  ]
+}
+
+test "the folder with the most private space comes first" {
+  make_file(512, ["t/a/f"])
+  make_file(1024, ["t/b/f"])
+  make_file(512, ["t/c/f"])
+  expect survey("t").rows.map(each_row => each_row.path) == ["t", "t/b", "t/a", "t/c"]
+}
+
+test "an unreadable folder marks every total that includes it, and no other" {
+  make_file(512, ["t/a/closed/f"])
+  make_file(512, ["t/b/f"])
+  file_details.chmod("t/a/closed", 0)
+  expect survey("t").rows == [
+    row("t", 4 * folder + 512, is_complete: false),
+    row("t/a", 2 * folder, is_complete: false),
+    row("t/a/closed", folder, is_complete: false),
+    row("t/b", folder + 512),
+  ]
+}
+
+test "a limit on depth hides rows, and changes no total" {
+  make_file(512, ["t/a/x/f", "t/b/y/f"])
+  file_details.chmod("t/b/y", 0)
+  all_rows = survey("t").rows
+  depth = each(0..4)
+  expect survey("t", depth).rows == all_rows.filter(shown => shown.path.count("/") <= depth)
+}
