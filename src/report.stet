@@ -1,0 +1,54 @@
+// Words the results for a reader.
+import codec
+import printf
+import shlex
+import system
+import ./survey { Row }
+import ./walk { Problem }
+
+pub type Units = readable | bytes
+
+const incomplete_mark = "incomplete"
+const widest_readable_size = "1023.9 MiB".size
+
+fn size_text(bytes: i128, units: Units) -> Text {
+  match units {
+    :readable => if Int.of(bytes) is some(n) { printf.format_size(n, :binary) } else { "{bytes} B" }
+    :bytes => "{bytes}"
+  }
+}
+
+// Quotes a path as a shell would read it. Other people choose the names, so none may add a line to
+// the report or send a code to the terminal, and no two may look the same for lack of escapes.
+pub fn path_text(path: Str) -> Text {
+  if path.chars.any(char => char.is_unsafe_to_print()) {
+    "$'{codec.escape_bytes(system.raw_name_bytes(path))}'"
+  } else {
+    shlex.quote(path)
+  }
+}
+
+pub fn problem_text(problem: Problem) -> Text {
+  "can't read {path_text(problem.path)}: {problem.reason}"
+}
+
+// The mark has a column before the path, where no folder's name can imitate it or push it out of
+// sight. The first row includes all the others, so it says how much room the columns need.
+pub fn write_survey<E>(rows: [Row], units: Units, add: fn([u8]) fails E) {
+  whole = rows[0].totals
+  size_width = max(widest_readable_size, size_text(whole.private + whole.shared, units).size)
+  mark_width = if whole.is_complete { 0 } else { incomplete_mark.size + 2 }
+
+  add(table_line(["PRIVATE", "SHARED", "TOTAL"], size_width, "".pad_end(mark_width), "FOLDER"))
+  for row in rows {
+    totals = row.totals
+    sizes = [totals.private, totals.shared, totals.private + totals.shared]
+    mark = if totals.is_complete { "" } else { incomplete_mark }
+    cells = sizes.map(bytes => size_text(bytes, units))
+    add(table_line(cells, size_width, mark.pad_end(mark_width), path_text(row.path)))
+  }
+}
+
+fn table_line(sizes: [Text], size_width: Size, mark: Str, path: Str) -> Text {
+  "{sizes.map(size => size.pad_start(size_width)).join("  ")}  {mark}{path}\n"
+}
