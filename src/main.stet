@@ -1,6 +1,7 @@
 // The command line of wouldfree.
 import cli
 import io
+import ./removal
 import ./report { Units }
 import ./survey
 import ./walk { Problem }
@@ -16,14 +17,22 @@ data Options {
 
 type Command =
   | survey(SurveyOptions)  // show each folder's private and shared space
+  | free(FreeOptions)      // show what removing some folders together would free
 
 data SurveyOptions {
   folder: cli.File?,  // the top of the tree, by default the current folder
   depth: Size?,       // list only N levels of subfolders, though all are counted
 }
 
+data FreeOptions {
+  folders: Folders,  // the selection, which is only looked at
+}
+
+type Folders = List<cli.File> where it.size > 0
+
 Options is cli.Cli { bytes as "-b --bytes", command as "COMMAND" }
 SurveyOptions is cli.Cli { folder as "FOLDER", depth as "-d --depth N" }
+FreeOptions is cli.Cli { folders as "FOLDER" }
 
 table Outcome | exit_code: u8 {
   complete    | 0
@@ -63,11 +72,25 @@ fn run_survey(options: SurveyOptions, units: Units) -> Outcome {
   print_report(found.rows[0].totals.is_complete, add => report.write_survey(found.rows, units, add))
 }
 
+fn run_free(options: FreeOptions, units: Units) -> Outcome {
+  forecast = removal.forecast(options.folders.map(folder => folder.path())) catch e {
+    return refuse(e)
+  }
+
+  warn_of(forecast.problems)
+  for path in forecast.changed {
+    warn("{report.path_text(path)} changed during the walk, so it isn't counted as freed")
+  }
+
+  print_report(forecast.totals.is_complete, add => report.write_forecast(forecast, units, add))
+}
+
 fn main() -> u8 {
   options = cli.read<Options>("wouldfree") catch e { return cli.report(e) }
   units: Units = if options.bytes { :bytes } else { :readable }
   outcome = match options.command {
     :survey(chosen) => run_survey(chosen, units)
+    :free(chosen) => run_free(chosen, units)
   }
 
   outcome.exit_code

@@ -68,15 +68,45 @@ test "survey marks the totals that include an unreadable folder" with scenarios 
   })
 }
 
+test "free shows what a selection would free, and what it wouldn't" with scenarios {
+  with_backups(() => {
+    stdout = """
+      Would be freed: 29.0 KiB
+      Would be kept:  100.0 KiB
+
+      Other links keep 1 file alive:
+       100.0 KiB  backups/mon/video
+                    kept by 1 link
+
+      """
+    expect run_command("free backups/mon backups/tue") == CommandResult { stdout }
+    expect run_command("free -b backups")
+      == CommandResult { stdout: "Would be freed: 171008\nWould be kept:  0\n" }
+  })
+}
+
+test "free marks both totals if the selection has an unreadable folder" with scenarios {
+  with_backups(() => {
+    set_up(:close_tuesday)
+    expect run_command("free backups/tue") == CommandResult {
+      exit_code: 1,
+      stdout: "Would be freed: 4.0 KiB (incomplete)\nWould be kept:  0 B (incomplete)\n",
+      stderr: "wouldfree: can't read backups/tue: access is denied\n",
+    }
+  })
+}
+
 fn refusal(message: Str) -> CommandResult {
   CommandResult { exit_code: 2, stderr: "wouldfree: {message}\n" }
 }
 
-test "survey refuses what isn't a folder" with scenarios {
+test "both commands refuse what isn't a folder" with scenarios {
   with_backups(() => {
     expect run_command("survey gone") == refusal("gone: no such file or folder")
     expect run_command("survey backups/mon/log") == refusal("backups/mon/log: it isn't a folder")
+    expect run_command("free backups gone") == refusal("gone: no such file or folder")
     expect run_command("survey --depth=-1").exit_code == 2
+    expect run_command("free").exit_code == 2
   })
 }
 

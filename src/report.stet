@@ -3,6 +3,7 @@ import codec
 import printf
 import shlex
 import system
+import ./removal { Forecast, KeptFile }
 import ./survey { Row }
 import ./walk { Problem }
 
@@ -51,4 +52,26 @@ pub fn write_survey<E>(rows: [Row], units: Units, add: fn([u8]) fails E) {
 
 fn table_line(sizes: [Text], size_width: Size, mark: Str, path: Str) -> Text {
   "{sizes.map(size => size.pad_start(size_width)).join("  ")}  {mark}{path}\n"
+}
+
+// The totals come first, since the list of files can be very long.
+pub fn write_forecast<E>(forecast: Forecast, units: Units, add: fn([u8]) fails E) {
+  totals = forecast.totals
+  mark = if totals.is_complete { "" } else { " ({incomplete_mark})" }
+  add("Would be freed: {size_text(totals.private, units)}{mark}\n")
+  add("Would be kept:  {size_text(totals.shared, units)}{mark}\n")
+
+  if not forecast.kept.is_empty() {
+    add("\nOther links keep {forecast.kept.size.with_noun("file", "files")} alive:\n")
+  }
+
+  for file in forecast.kept { add(kept_file_text(file, units)) }
+}
+
+fn kept_file_text(file: KeptFile, units: Units) -> Text {
+  var text =
+    "{size_text(file.bytes, units).pad_start(widest_readable_size)}  {path_text(file.path)}\n"
+  kept_by = "{"".pad_end(widest_readable_size)}    kept by"
+  text.add("{kept_by} {file.links_outside.with_noun("link", "links")}\n")
+  text
 }

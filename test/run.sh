@@ -48,5 +48,13 @@ ln -s t alias
 expect_exit 0 survey --bytes alias
 expect_line "$whole 0 $whole alias"
 
+# But removing one would free nothing behind it, so it can't be selected.
+expect_exit 2 free alias
+grep -qF 'symbolic link' err
+
+expect_exit 0 free --bytes t/old t/old/../old
+expect_line "Would be freed: $private"
+expect_line "Would be kept: $shared"
+
 expect_exit 2 survey missing
 expect_exit 0 --help

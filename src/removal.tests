@@ -1,0 +1,60 @@
+import system { FakeDisk }
+import tasks
+import ./disks { make_file }
+
+with Fs, Disk, FileInfo, FileControl = FakeDisk.new()
+
+const folder = 4096
+
+test "two folders together free what neither would alone" {
+  make_file(1024, ["a/f", "b/f"])
+  alone = forecast(["a"])
+  expect alone.totals == Totals { private: folder, shared: 1024 }
+  expect alone.kept == [KeptFile { path: "a/f", bytes: 1024, links_outside: 1 }]
+
+  together = forecast(["a", "b"])
+  expect together.totals == Totals { private: 2 * folder + 1024 } and together.kept.is_empty()
+}
+
+test "selecting a folder twice doesn't make its link count as two" {
+  make_file(1024, ["a/sub/f", "b/f"])
+  file_details.make_symlink("a", "alias")
+  expected = Totals { private: 2 * folder, shared: 1024 }
+  expect forecast(["a", "a"]).totals == expected
+  expect forecast(["a", "a/sub"]).totals == expected
+  expect forecast(["a/sub", "a/"]).totals == expected
+  expect forecast(["alias/sub", "b/../a"]).totals == expected
+}
+
+test "an unreadable folder makes the total incomplete, and its links don't count as inside" {
+  make_file(1024, ["a/f", "a/closed/f"])
+  file_details.chmod("a/closed", 0)
+  result = forecast(["a"])
+  expect result.totals == Totals { private: 2 * folder, shared: 1024, is_complete: false }
+  expect result.problems == [Problem { path: "a/closed", reason: :denied }]
+}
+
+test "only real folders can be selected" {
+  make_file(1, ["a/f"])
+  file_details.make_symlink("a", "alias")
+  expect forecast(["a", "alias"]) fails io.Error { reason: :link, .. }
+  expect forecast(["alias/"]) fails io.Error { reason: :link, .. }
+  expect forecast(["a/f"]) fails io.Error { reason: :not_folder, .. }
+  expect forecast(["gone"]) fails io.Error { reason: :missing, .. }
+}
+
+test "a link that's renamed ahead of the walk isn't taken for the file's other link" {
+  make_file(1024, ["a/f", "outside/f"])
+  make_file(0, ["a/later/g"])
+  var walker = Walker.new(), selection = Selection {}
+  walker.walk("a", step => {
+    selection.take_step(step)
+    if step is :file("a/f", _) {
+      _ = tasks.sleep(1s)
+      io.rename("a/f", "a/later/f")
+    }
+  })
+
+  expect selection.tally.totals == Totals { private: 2 * folder, shared: 1024, is_complete: false }
+  expect selection.changed_files() == ["a/f"] and selection.kept_files().is_empty()
+}
