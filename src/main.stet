@@ -25,14 +25,15 @@ data SurveyOptions {
 }
 
 data FreeOptions {
-  folders: Folders,  // the selection, which is only looked at
+  folders: Folders,        // the selection, which is only looked at
+  search: List<cli.File>,  // where to look for the other links, by default the current folder
 }
 
 type Folders = List<cli.File> where it.size > 0
 
 Options is cli.Cli { bytes as "-b --bytes", command as "COMMAND" }
 SurveyOptions is cli.Cli { folder as "FOLDER", depth as "-d --depth N" }
-FreeOptions is cli.Cli { folders as "FOLDER" }
+FreeOptions is cli.Cli { folders as "FOLDER", search as "-s --search FOLDER" }
 
 table Outcome | exit_code: u8 {
   complete    | 0
@@ -73,16 +74,27 @@ fn run_survey(options: SurveyOptions, units: Units) -> Outcome {
 }
 
 fn run_free(options: FreeOptions, units: Units) -> Outcome {
-  forecast = removal.forecast(options.folders.map(folder => folder.path())) catch e {
-    return refuse(e)
+  selected = options.folders.map(folder => folder.path())
+  searched: List<Path> = if options.search.is_empty() {
+    ["."]
+  } else {
+    options.search.map(folder => folder.path())
   }
+
+  forecast = removal.forecast(selected, searched) catch e { return refuse(e) }
 
   warn_of(forecast.problems)
   for path in forecast.changed {
     warn("{report.path_text(path)} changed during the walk, so it isn't counted as freed")
   }
 
-  print_report(forecast.totals.is_complete, add => report.write_forecast(forecast, units, add))
+  warn_of(forecast.search_problems)
+  if forecast.kept.any(file => file.unfound_links > 0) {
+    warn("some links weren't found. To look in more of the disk, use --search FOLDER")
+  }
+
+  is_complete = forecast.totals.is_complete and forecast.search_problems.is_empty()
+  print_report(is_complete, add => report.write_forecast(forecast, units, add))
 }
 
 fn main() -> u8 {

@@ -76,7 +76,7 @@ test "free shows what a selection would free, and what it wouldn't" with scenari
 
       Other links keep 1 file alive:
        100.0 KiB  backups/mon/video
-                    kept by 1 link
+                    kept by ./backups/wed/video
 
       """
     expect run_command("free backups/mon backups/tue") == CommandResult { stdout }
@@ -93,6 +93,29 @@ test "free marks both totals if the selection has an unreadable folder" with sce
       stdout: "Would be freed: 4.0 KiB (incomplete)\nWould be kept:  0 B (incomplete)\n",
       stderr: "wouldfree: can't read backups/tue: access is denied\n",
     }
+  })
+}
+
+test "free says when the search didn't find a link" with scenarios {
+  with_backups(() => {
+    stdout = """
+      Would be freed: 34.0 KiB
+      Would be kept:  100.0 KiB
+
+      Other links keep 1 file alive:
+       100.0 KiB  backups/wed/video
+                    kept by backups/mon/video
+                    kept by 1 link that the search didn't find
+
+      """
+    hint = "wouldfree: some links weren't found. To look in more of the disk, use --search FOLDER\n"
+    expect run_command("free backups/wed --search backups/mon")
+      == CommandResult { stdout, stderr: hint }
+
+    set_up(:close_tuesday)
+    stderr = "wouldfree: can't read backups/tue: access is denied\n" + hint
+    expect run_command("free backups/wed --search backups")
+      == CommandResult { exit_code: 1, stdout, stderr }
   })
 }
 

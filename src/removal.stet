@@ -8,7 +8,8 @@ import ./walk { Problem, Step, Walker }
 pub data KeptFile {
   path: Text,  // its first name in the selection
   bytes: ByteCount,
-  links_outside: Int,
+  other_links: List<Text> = [],  // the links outside the selection that the search found
+  unfound_links: Size,           // how many more there are
 }
 
 pub data Forecast {
@@ -16,20 +17,29 @@ pub data Forecast {
   kept: List<KeptFile>,  // the largest first
   changed: List<Text>,   // files whose links couldn't be counted, which aren't counted as freed
   problems: List<Problem>,
+  search_problems: List<Problem>,  // empty if every link was found anyway
 }
 
-pub fn forecast(selected: [Path]) -> Forecast {
+// The totals come from the selection alone. `searched` only says where to look for the other links.
+pub fn forecast(selected: [Path], searched: [Path]) -> Forecast {
   // A mistake in the last name shouldn't have to wait for the walks of the others.
   for folder in selected { check_selectable(folder) }
 
   var walker = Walker.new(), selection = Selection {}
   for folder in selected { walker.walk(folder, step => selection.take_step(step)) }
 
+  problems = walker.take_problems()
+
+  // The same walker leaves out the selection, so each link that it meets now is outside.
+  var search = Search.new(selection.kept_files())
+  search.run(edit walker, searched)
+
   Forecast {
     totals: selection.tally.totals,
-    kept: selection.kept_files().values().sorted_by(file => -file.bytes),
+    kept: search.kept.values().sorted_by(file => -file.bytes),
     changed: selection.changed_files(),
-    problems: walker.problems,
+    problems,
+    search_problems: if search.is_done() { [] } else { walker.take_problems() + search.problems },
   }
 }
 
@@ -64,8 +74,8 @@ fn Selection.kept_files(self) -> Map<FileId, KeptFile> {
   for file, path in @names {
     held = @tally.files[file]
     if held.is_private() or not held.is_trusted() { continue }
-    links_outside = held.status.link_count - held.links_inside
-    kept[file] = KeptFile { path, bytes: held.status.bytes, links_outside }
+    unfound_links = held.status.link_count - held.links_inside
+    kept[file] = KeptFile { path, bytes: held.status.bytes, unfound_links }
   }
 
   kept
@@ -73,4 +83,51 @@ fn Selection.kept_files(self) -> Map<FileId, KeptFile> {
 
 fn Selection.changed_files(self) -> List<Text> {
   @names.filter_map((file, path) => if @tally.files[file].is_trusted() { none } else { path })
+}
+
+type Search { kept: Map<FileId, KeptFile>, unfinished_files: Size, problems: List<Problem> = [] }
+  claim @unfinished_files == @kept.values().count(file => file.unfound_links > 0)
+
+type AllFound {}
+
+fn Search.new(take kept: Map<FileId, KeptFile>) -> Search {
+  unfinished_files = kept.values().count(file => file.unfound_links > 0)
+  Search { kept, unfinished_files }
+}
+
+fn Search.is_done(self) -> Bool {
+  // The search never stops early while a link is still to be named.
+  claim result == every _, file in @kept { file.unfound_links == 0 }
+
+  @unfinished_files == 0
+}
+
+fn Search.run(edit self, edit walker: Walker, searched: [Path]) {
+  for top in searched {
+    if @is_done() { return }
+    walker.walk(top, step => {
+      if step is :file(path, link) { @record(link.file, path) }
+      if @is_done() { fail AllFound {} }
+    }) catch failure {
+      match failure {
+        AllFound(_) => return
+        io.Error(e) => @problems.push(Problem { path: top.display(), reason: e.reason })
+      }
+    }
+  }
+}
+
+fn Search.record(edit self, file: FileId, path: Str) {
+  // Each link of a kept file is either named or still counted as not found.
+  claim every id, before in old @kept {
+    @kept.get(id) is some(after)
+      and after.other_links.size + after.unfound_links
+        == before.other_links.size + before.unfound_links
+  }
+
+  edit kept = @kept.get(file) else return
+  if kept.unfound_links == 0 { return }
+  kept.other_links.push(path)
+  kept.unfound_links -= 1
+  if kept.unfound_links == 0 { @unfinished_files -= 1 }
 }

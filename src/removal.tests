@@ -8,11 +8,11 @@ const folder = 4096
 
 test "two folders together free what neither would alone" {
   make_file(1024, ["a/f", "b/f"])
-  alone = forecast(["a"])
+  alone = forecast(["a"], [])
   expect alone.totals == Totals { private: folder, shared: 1024 }
-  expect alone.kept == [KeptFile { path: "a/f", bytes: 1024, links_outside: 1 }]
+  expect alone.kept == [KeptFile { path: "a/f", bytes: 1024, unfound_links: 1 }]
 
-  together = forecast(["a", "b"])
+  together = forecast(["a", "b"], [])
   expect together.totals == Totals { private: 2 * folder + 1024 } and together.kept.is_empty()
 }
 
@@ -20,16 +20,16 @@ test "selecting a folder twice doesn't make its link count as two" {
   make_file(1024, ["a/sub/f", "b/f"])
   file_details.make_symlink("a", "alias")
   expected = Totals { private: 2 * folder, shared: 1024 }
-  expect forecast(["a", "a"]).totals == expected
-  expect forecast(["a", "a/sub"]).totals == expected
-  expect forecast(["a/sub", "a/"]).totals == expected
-  expect forecast(["alias/sub", "b/../a"]).totals == expected
+  expect forecast(["a", "a"], []).totals == expected
+  expect forecast(["a", "a/sub"], []).totals == expected
+  expect forecast(["a/sub", "a/"], []).totals == expected
+  expect forecast(["alias/sub", "b/../a"], []).totals == expected
 }
 
 test "an unreadable folder makes the total incomplete, and its links don't count as inside" {
   make_file(1024, ["a/f", "a/closed/f"])
   file_details.chmod("a/closed", 0)
-  result = forecast(["a"])
+  result = forecast(["a"], [])
   expect result.totals == Totals { private: 2 * folder, shared: 1024, is_complete: false }
   expect result.problems == [Problem { path: "a/closed", reason: :denied }]
 }
@@ -37,10 +37,10 @@ test "an unreadable folder makes the total incomplete, and its links don't count
 test "only real folders can be selected" {
   make_file(1, ["a/f"])
   file_details.make_symlink("a", "alias")
-  expect forecast(["a", "alias"]) fails io.Error { reason: :link, .. }
-  expect forecast(["alias/"]) fails io.Error { reason: :link, .. }
-  expect forecast(["a/f"]) fails io.Error { reason: :not_folder, .. }
-  expect forecast(["gone"]) fails io.Error { reason: :missing, .. }
+  expect forecast(["a", "alias"], []) fails io.Error { reason: :link, .. }
+  expect forecast(["alias/"], []) fails io.Error { reason: :link, .. }
+  expect forecast(["a/f"], []) fails io.Error { reason: :not_folder, .. }
+  expect forecast(["gone"], []) fails io.Error { reason: :missing, .. }
 }
 
 test "a link that's renamed ahead of the walk isn't taken for the file's other link" {
@@ -57,4 +57,43 @@ test "a link that's renamed ahead of the walk isn't taken for the file's other l
 
   expect selection.tally.totals == Totals { private: 2 * folder, shared: 1024, is_complete: false }
   expect selection.changed_files() == ["a/f"] and selection.kept_files().is_empty()
+}
+
+test "the other links are named, for the largest file first" {
+  make_file(512, ["t/old/a", "t/old/again", "t/new/a", "t/z/a"])
+  make_file(1024, ["t/old/b", "t/new/b", "far/b"])
+  make_file(2048, ["t/new/unrelated", "t/z/unrelated"])
+  expect forecast(["t/old"], ["t"]).kept == [
+    KeptFile { path: "t/old/b", bytes: 1024, other_links: ["t/new/b"], unfound_links: 1 },
+    KeptFile { path: "t/old/a", bytes: 512, other_links: ["t/new/a", "t/z/a"], unfound_links: 0 },
+  ]
+}
+
+test "searches that overlap each other or the selection name each link once" {
+  make_file(512, ["t/old/sub/a", "t/new/a", "far/a"])
+  expect forecast(["t/old"], ["t/old/sub", "t/new", "t", "t", "far"]).kept[0].other_links
+    == ["t/new/a", "far/a"]
+}
+
+test "what the search can't read matters only if a link is missing, and never to the totals" {
+  make_file(512, ["t/old/a", "t/new/a"])
+  make_file(512, ["t/older/b", "t/closed/b"])
+  file_details.chmod("t/closed", 0)
+  expect forecast(["t/old"], ["gone", "t"]).search_problems.is_empty()
+
+  result = forecast(["t/older"], ["t", "gone"])
+  expect result.totals == Totals { private: folder, shared: 512 } and result.problems.is_empty()
+  expect result.search_problems
+    == [Problem { path: "t/closed", reason: :denied }, Problem { path: "gone", reason: :missing }]
+}
+
+test "the search stops at the last link" {
+  make_file(512, ["old/a", "t/a"])
+  make_file(512, ["t/closed/b"])
+  file_details.chmod("t/closed", 0)
+  var walker = Walker.new(), selection = Selection {}
+  walker.walk("old", step => selection.take_step(step))
+  var search = Search.new(selection.kept_files())
+  search.run(edit walker, ["t"])
+  expect search.is_done() and walker.problems.is_empty()
 }

@@ -72,6 +72,12 @@ fn kept_file_text(file: KeptFile, units: Units) -> Text {
   var text =
     "{size_text(file.bytes, units).pad_start(widest_readable_size)}  {path_text(file.path)}\n"
   kept_by = "{"".pad_end(widest_readable_size)}    kept by"
-  text.add("{kept_by} {file.links_outside.with_noun("link", "links")}\n")
+  for link in file.other_links { text.add("{kept_by} {path_text(link)}\n") }
+  if file.unfound_links > 0 {
+    text.add(
+      "{kept_by} {file.unfound_links.with_noun("link", "links")} that the search didn't find\n"
+    )
+  }
+
   text
 }

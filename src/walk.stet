@@ -28,6 +28,9 @@ pub type Walker {
 
 pub fn Walker.new() -> Walker { Walker {} }
 
+// Returns the problems so far, and forgets them.
+pub fn Walker.take_problems(edit self) -> List<Problem> { replace(edit @problems, []) }
+
 // Walks `top`, apart from the folders that this walker has already been through. Fails if `top`
 // isn't a folder. What can't be read is a step and a problem, and not a failure.
 pub fn Walker.walk<E>(edit self, top: Path, visit: fn(Step) fails E) {
@@ -38,6 +41,7 @@ pub fn Walker.walk<E>(edit self, top: Path, visit: fn(Step) fails E) {
 
   own_blocks = link_of(metadata) else fail io.error(top, :too_large)
   @walk_number += 1
+  @open_folders.clear()  // `visit` may have ended the last walk by failing.
   @enter(top_name, own_blocks, visit)
   @walk_below(top, visit) catch io.Error(e) {
     @leave_until(top_name, visit)

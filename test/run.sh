@@ -55,6 +55,11 @@ grep -qF 'symbolic link' err
 expect_exit 0 free --bytes t/old t/old/../old
 expect_line "Would be freed: $private"
 expect_line "Would be kept: $shared"
+expect_line "kept by ./t/new/data"
+
+# The folders may be anywhere, and --search may be repeated.
+top=$PWD
+(cd odd && expect_exit 0 free ../t/old -s "$top/t/new" -s . && expect_line "kept by $top/t/new/data")
 
 expect_exit 2 survey missing
 expect_exit 0 --help
