@@ -48,6 +48,12 @@ fn warn_of(problems: [Problem]) {
   for problem in problems { warn(report.problem_text(problem)) }
 }
 
+fn warn_of_mounts(paths: [Text]) {
+  for path in paths {
+    warn("left out {report.path_text(path)}, where something else is mounted")
+  }
+}
+
 fn refuse(failure: io.Error) -> Outcome {
   warn("{report.path_text(failure.path)}: {failure.reason}")
   :bad_folder
@@ -66,6 +72,7 @@ fn run_survey(options: SurveyOptions, units: Units) -> Outcome {
   top: Path = if options.folder is some(folder) { folder.path() } else { "." }
   found = survey.survey(top, options.depth) catch e { return refuse(e) }
   warn_of(found.problems)
+  warn_of_mounts(found.mounts_left_out)
   if found.changed_files > 0 {
     warn("{found.changed_files.with_noun("file", "files")} changed during the walk")
   }
@@ -84,6 +91,7 @@ fn run_free(options: FreeOptions, units: Units) -> Outcome {
   forecast = removal.forecast(selected, searched) catch e { return refuse(e) }
 
   warn_of(forecast.problems)
+  warn_of_mounts(forecast.mounts_left_out)
   for path in forecast.changed {
     warn("{report.path_text(path)} changed during the walk, so it isn't counted as freed")
   }

@@ -119,6 +119,16 @@ test "free says when the search didn't find a link" with scenarios {
   })
 }
 
+test "both commands say which mounts they left out" with scenarios {
+  with_backups(() => {
+    scenarios.write_file("/proc/self/mountinfo", "2 1 8:1 /x /here/backups/mon/log rw\n")
+    stderr = "wouldfree: left out backups/mon/log, where something else is mounted\n"
+    expect run_command("free -b backups")
+      == CommandResult { stdout: "Would be freed: 169984\nWould be kept:  0\n", stderr }
+    expect run_command("survey backups").stderr == stderr
+  })
+}
+
 fn refusal(message: Str) -> CommandResult {
   CommandResult { exit_code: 2, stderr: "wouldfree: {message}\n" }
 }

@@ -17,6 +17,7 @@ pub data Forecast {
   kept: List<KeptFile>,  // the largest first
   changed: List<Text>,   // files whose links couldn't be counted, which aren't counted as freed
   problems: List<Problem>,
+  mounts_left_out: List<Text>,
   search_problems: List<Problem>,  // empty if every link was found anyway
 }
 
@@ -29,6 +30,7 @@ pub fn forecast(selected: [Path], searched: [Path]) -> Forecast {
   for folder in selected { walker.walk(folder, step => selection.take_step(step)) }
 
   problems = walker.take_problems()
+  mounts_left_out = walker.mounts_left_out()
 
   // The same walker leaves out the selection, so each link that it meets now is outside.
   var search = Search.new(selection.kept_files())
@@ -39,6 +41,7 @@ pub fn forecast(selected: [Path], searched: [Path]) -> Forecast {
     kept: search.kept.values().sorted_by(file => -file.bytes),
     changed: selection.changed_files(),
     problems,
+    mounts_left_out,
     search_problems: if search.is_done() { [] } else { walker.take_problems() + search.problems },
   }
 }
@@ -103,6 +106,8 @@ fn Search.is_done(self) -> Bool {
 }
 
 fn Search.run(edit self, edit walker: Walker, searched: [Path]) {
+  // The search may begin above the place where the selection's disk is mounted.
+  walker.wanted_devices = Set.of(@kept.map((file, _) => file.device))
   for top in searched {
     if @is_done() { return }
     walker.walk(top, step => {

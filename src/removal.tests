@@ -97,3 +97,10 @@ test "the search stops at the last link" {
   search.run(edit walker, ["t"])
   expect search.is_done() and walker.problems.is_empty()
 }
+
+test "the search goes down into the disk that the selection is on" {
+  for name in ["disk/old/other", "disk/new/other"] { make_file(0, [name]) }
+  Fs.mount("disk")
+  make_file(512, ["disk/old/a", "disk/new/a"])
+  expect forecast(["disk/old"], ["."]).kept[0].other_links == ["./disk/new/a"]
+}

@@ -9,6 +9,7 @@ pub data Row { path: Text, totals: Totals }
 pub data Survey {
   rows: List<Row>,  // each folder before its subfolders, and of those the most private space first
   problems: List<Problem>,
+  mounts_left_out: List<Text>,
   changed_files: Size,  // how many changed during the walk, so that their links couldn't be counted
 }
 
@@ -19,6 +20,7 @@ pub fn survey(top: Path, max_depth: Size? = none) -> Survey {
   Survey {
     rows: builder.rows_in_order(),
     problems: walker.problems,
+    mounts_left_out: walker.mounts_left_out(),
     changed_files: builder.whole.tally.files.count((_, held) => not held.is_trusted()),
   }
 }

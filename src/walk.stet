@@ -1,10 +1,11 @@
 // Walks folders on the disk, and reports each link in them once, even if the folders overlap.
-// Symbolic links aren't followed.
+// Symbolic links aren't followed, and mount points are left out.
 import file_details
 import file_trees
 import io
 import system { FsError }
 import unix { Metadata }
+import ./mounts { MountTable }
 import ./tally { ByteCount, FileId, Link, Status }
 
 const block_bytes = 512  // the unit of st_blocks, on every file system
@@ -21,12 +22,21 @@ pub data Problem { path: Text, reason: FsError }
 
 pub type Walker {
   pub readonly problems: List<Problem> = [],
+  pub wanted_devices: Set<Int> = Set(),  // a mounted folder on one of these is entered after all
+  mounts: MountTable,
+  mount_points: List<(FileId, Text)> = [],  // those that were left out
+  tops: Set<FileId> = Set(),
   walk_number: Int = 0,
   visited: Map<FileId, Int> = Map(),  // the number of the walk that entered each folder
   open_folders: List<Text> = [],
 }
 
-pub fn Walker.new() -> Walker { Walker {} }
+pub fn Walker.new() -> Walker { Walker { mounts: MountTable.read() } }
+
+// The mount points that walks have passed by, unless they had a walk of their own.
+pub fn Walker.mounts_left_out(self) -> List<Text> {
+  @mount_points.filter_map(((id, path)) => if @tops.has(id) { none } else { path })
+}
 
 // Returns the problems so far, and forgets them.
 pub fn Walker.take_problems(edit self) -> List<Problem> { replace(edit @problems, []) }
@@ -40,6 +50,7 @@ pub fn Walker.walk<E>(edit self, top: Path, visit: fn(Step) fails E) {
   if @visited.has(id_of(metadata)) { return }
 
   own_blocks = link_of(metadata) else fail io.error(top, :too_large)
+  @tops.add(own_blocks.file)
   @walk_number += 1
   @open_folders.clear()  // `visit` may have ended the last walk by failing.
   @enter(top_name, own_blocks, visit)
@@ -53,13 +64,19 @@ pub fn Walker.walk<E>(edit self, top: Path, visit: fn(Step) fails E) {
 
 fn Walker.walk_below<E>(edit self, top: Path, visit: fn(Step) fails E) {
   prefix = with_slash(top.display())
-  file_trees.walk_in(io.Folder.open_to_read(top), entry => {
+  folder = io.Folder.open_to_read(top)
+  bounds = Bounds {
+    device: file_details.metadata_of(folder).device,
+    mount_points: @mounts.points_below(folder),
+  }
+
+  file_trees.walk_in(folder, entry => {
     // The library has no :leaving for a folder that fails, so paths say when a folder is done.
     if entry.event is :leaving(_) { return :enter }
 
     path = prefix + system.decode_file_name(entry.relative_path)
     @leave_until(path, visit)
-    @examine(entry, path, visit) catch io.Error(e) {
+    @examine(entry, path, bounds, visit) catch io.Error(e) {
       @report(path, e.reason, visit)
       :skip
     }
@@ -70,6 +87,7 @@ fn Walker.examine<E>(
   edit self,
   entry: file_trees.WalkEntry,
   path: Str,
+  bounds: Bounds,
   visit: fn(Step) fails E,
 ) -> file_trees.WalkAction {
   if entry.event is :failed(reason) { fail file_trees.error_at(entry, reason) }
@@ -78,6 +96,12 @@ fn Walker.examine<E>(
   metadata = file_trees.metadata_of(entry) else return :skip
   is_folder = metadata.kind is :folder
   if is_folder != (entry.event is :found(:folder)) { fail file_trees.error_at(entry, :changed) }
+
+  is_wanted = is_folder and @wanted_devices.has(metadata.device)
+  if bounds.is_mount_point(entry.relative_path, metadata) and not is_wanted {
+    @mount_points.push((id_of(metadata), path))
+    return :skip
+  }
 
   link = link_of(metadata) else fail file_trees.error_at(entry, :too_large)
   if not is_folder {
@@ -112,6 +136,14 @@ fn Walker.leave_until<E>(edit self, path: Str, visit: fn(Step) fails E) {
 fn Walker.report<E>(edit self, path: Str, reason: FsError, visit: fn(Step) fails E) {
   @problems.push(Problem { path, reason })
   visit(:unreadable)
+}
+
+// Where one walk's file system ends.
+data Bounds { device: Int, mount_points: Set<List<u8>> }
+
+// Only a folder's device counts, since an overlay gives each file that of the layer it's in.
+fn Bounds.is_mount_point(self, relative_path: [u8], metadata: Metadata) -> Bool {
+  @mount_points.has(relative_path) or (metadata.kind is :folder and metadata.device != @device)
 }
 
 fn id_of(metadata: Metadata) -> FileId { FileId { device: metadata.device, inode: metadata.inode } }

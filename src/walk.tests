@@ -90,3 +90,28 @@ test "a file that's removed after the listing is left out, and one that became a
 
   expect steps == "t( t/a=512x1 ? )"
 }
+
+test "another disk is left out, unless it has a walk of its own or is wanted" {
+  make_file(1, ["t/disk/f"])
+  Fs.mount("t/disk")
+  var walker = Walker.new()
+  expect walker.steps("t") == "t( )" and walker.mounts_left_out() == ["t/disk"]
+  expect walker.steps("t/disk") == "t/disk( t/disk/f=512x1 )"
+    and walker.mounts_left_out().is_empty()
+
+  var seeker = Walker.new()
+  _ = seeker.wanted_devices.add(file_details.metadata("t/disk", follow: false)?.device else -1)
+  expect seeker.steps("t") == "t( t/disk( t/disk/f=512x1 ) )"
+}
+
+test "bind mounts on the same disk are left out, of files as well as folders" {
+  for name in ["t/bound/f", "t/hosts", "t/own"] { make_file(1, [name]) }
+  Fs.write_file(
+    "/proc/self/mountinfo",
+    "2 1 8:1 /srv /here/t/bound rw\n3 1 8:1 /etc/hosts /here/t/hosts rw\n",
+  )
+
+  var walker = Walker.new()
+  expect walker.steps("t") == "t( t/own=512x1 )"
+  expect walker.mounts_left_out() == ["t/bound", "t/hosts"]
+}

@@ -1,0 +1,59 @@
+// Finds mount points from the kernel's table. A device number can't show them all: a bind mount may
+// be on the same device, and one of a file looks just like a link that the file doesn't have.
+import io
+import system
+import unix { FileInfo }
+
+// `parent` is the id of the mount that this one is attached to.
+data Mount { parent: Int, point: List<u8> }
+
+pub type MountTable { mounts: List<Mount> }
+
+// The table is empty where there's no /proc to read, as in a bare chroot.
+pub fn MountTable.read() -> MountTable {
+  path: Path = "/proc/self/mountinfo"
+  text = io.read(path) catch io.Error { reason: :missing | :denied, .. } { [] }
+  parse(text) else fail io.error(path, :invalid)
+}
+
+// Returns the mount points below `top`, as paths from there.
+pub fn MountTable.points_below(self, top: io.Folder) -> Set<List<u8>> {
+  if @mounts.is_empty() { return Set() }
+  real_path = match FileInfo.real_path_of(top.handle) {
+    :ok(path) => system.raw_name_bytes(path)
+    :failed(reason) => fail top.error("", reason)
+  }
+
+  mount_id = if FileInfo.id_of(top.handle) is :ok(identity) { identity.mount } else { none }
+  @points_inside(real_path, mount_id)
+}
+
+// The table also has mounts that later ones have covered. The folder's own mount tells them apart,
+// if the kernel is new enough to give it.
+fn MountTable.points_inside(self, folder: [u8], mount_id: Int?) -> Set<List<u8>> {
+  prefix = if folder.ends_with("/") { copy folder } else { concat([folder, "/"]) }
+  var points = Set<List<u8>>()
+  for mount in @mounts {
+    if mount_id is some(id) and mount.parent != id { continue }
+    if mount.point.strip_prefix(prefix) is some(rest) { points.add(copy rest) }
+  }
+
+  points
+}
+
+// Each line begins "ID PARENT DEVICE ROOT POINT". See proc_pid_mountinfo(5).
+fn parse(text: [u8]) -> MountTable? {
+  var mounts = List<Mount>()
+  for line in text.split('\n') {
+    if line.is_empty() { continue }
+    [_, parent, _, _, point, ..] = line.split(' ').list() else return none
+    mounts.push(Mount { parent: try parent.to_int(), point: unescape(point) })
+  }
+
+  MountTable { mounts }
+}
+
+// The kernel escapes just these four. The backslash is last, so that it can't start a new escape.
+fn unescape(field: [u8]) -> List<u8> {
+  field.replace(`\040`, " ").replace(`\011`, "\t").replace(`\012`, "\n").replace(`\134`, `\`)
+}
