@@ -1,0 +1,85 @@
+#!/usr/bin/env python3
+"""Builds random trees on a real disk, and checks the program against deleting for real."""
+import os
+import random
+import shutil
+import subprocess
+
+PROGRAM = os.environ["PROGRAM"]
+
+
+def run(*arguments):
+    done = subprocess.run([PROGRAM, *arguments], capture_output=True, text=True, check=True)
+    assert done.stderr == "", done.stderr
+    return done.stdout.splitlines()
+
+
+def entries(top):
+    """Maps each path at or below top to its inode and its allocated bytes."""
+    paths = [top]
+    for folder, subfolders, files in os.walk(top):
+        paths += [f"{folder}/{name}" for name in subfolders + files]
+    return {path: (os.lstat(path).st_ino, os.lstat(path).st_blocks * 512) for path in paths}
+
+
+def space(inodes):
+    return sum(size for _, size in inodes)
+
+
+def build(rng):
+    folders, files = ["t"], []
+    os.mkdir("t")
+    for number in range(12):
+        folders.append(f"{rng.choice(folders)}/d{number}")
+        os.mkdir(folders[-1])
+    for number in range(80):
+        path = f"{rng.choice(folders)}/f{number}"
+        kind = rng.choice(["link", "link", "link", "data", "sparse", "symlink"]) if files else "data"
+        if kind == "link":
+            os.link(rng.choice(files), path, follow_symlinks=False)
+        elif kind == "symlink":
+            os.symlink("x" * rng.choice([5, 200]), path)
+        else:
+            with open(path, "wb") as file:
+                file.seek(1 << 30 if kind == "sparse" else 0)
+                file.write(rng.randbytes(rng.randrange(40_000)))
+                file.flush()
+                os.fsync(file.fileno())  # Some file systems count blocks only once they're written.
+        files.append(path)
+    return folders
+
+
+def check_survey(folders, before):
+    rows = {row[3]: row[:3] for row in map(str.split, run("survey", "-b", "t")[1:])}
+    assert sorted(rows) == sorted(folders)
+    for folder in folders:
+        inside = entries(folder)
+        mine = set(inside.values())
+        others = {inode for path, inode in before.items() if path not in inside}
+        expected = [space(mine - others), space(mine & others), space(mine)]
+        assert rows[folder] == [str(size) for size in expected], folder
+
+
+def check_removal(selection, before):
+    lines = run("free", "-b", "--search", "t", *selection)
+    for folder in selection:
+        if os.path.exists(folder):
+            shutil.rmtree(folder)
+
+    survivors = {path: before[path] for path in entries("t")}
+    touched = {inode for path, inode in before.items() if path not in survivors}
+    alive = set(survivors.values())
+    assert lines[0] == f"Would be freed: {space(touched - alive)}", lines[0]
+    assert lines[1] == f"Would be kept:  {space(touched & alive)}", lines[1]
+    named = [line.split()[-1] for line in lines if "kept by" in line]
+    assert sorted(named) == sorted(path for path, inode in survivors.items() if inode in touched)
+
+
+for seed in range(20):
+    print("seed", seed)
+    rng = random.Random(seed)
+    folders = build(rng)
+    before = entries("t")
+    check_survey(folders, before)
+    check_removal(rng.choices(folders[1:], k=rng.randint(1, 6)), before)
+    shutil.rmtree("t")
