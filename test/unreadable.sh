@@ -1,0 +1,37 @@
+#!/bin/sh
+# Checks that the real kernel's refusals mark the totals that they affect.
+set -eu
+
+# Root can read any folder, unless it gives up the capabilities for that.
+restricted=
+if [ "$(id -u)" = 0 ]; then
+  restricted='setpriv --bounding-set=-dac_override,-dac_read_search'
+  if ! $restricted true; then
+    echo "root can't give up its capabilities here" > "$SKIP_FILE"
+    exit 0
+  fi
+fi
+
+expect_incomplete() {
+  code=0
+  $restricted "$PROGRAM" "$@" > out 2> err || code=$?
+  [ "$code" = 1 ] || { echo "$*: expected exit code 1, but got $code: $(cat err)"; exit 1; }
+}
+
+mkdir -p t/a/closed t/listed t/open
+touch t/a/closed/f t/listed/f t/open/f
+trap 'chmod 700 t/a/closed t/listed' EXIT
+chmod 000 t/a/closed
+chmod 400 t/listed  # Its names can be listed, but not examined.
+
+expect_incomplete survey t
+marked=$(sed -n 's/.* incomplete  //p' out | LC_ALL=C sort | tr '\n' ' ')
+[ "$marked" = 't t/a t/a/closed t/listed ' ] || { cat out; exit 1; }
+grep -qxF "wouldfree: can't read t/a/closed: access is denied" err
+
+for folder in t/a t/a/closed t/listed; do
+  expect_incomplete free t/open "$folder" --search t
+  grep -qx 'Would be freed: .* (incomplete)' out
+done
+
+$restricted "$PROGRAM" free t/open --search t > out
