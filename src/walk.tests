@@ -1,4 +1,5 @@
 import system { FakeDisk }
+import tasks
 import ./disks { at, make_file }
 
 with Fs, Disk, FileInfo, FileControl = FakeDisk.new()
@@ -114,4 +115,17 @@ test "bind mounts on the same disk are left out, of files as well as folders" {
   var walker = Walker.new()
   expect walker.steps("t") == "t( t/own=512x1 )"
   expect walker.mounts_left_out() == ["t/bound", "t/hosts"]
+}
+
+// The library closes the upper folders of a deep tree, and gives up on one that has changed when it
+// comes back to it.
+test "a folder that's given up on halfway is the one that's marked" {
+  bottom = "t/a/{"d/".repeat(100)}f"
+  for name in [bottom[..], "t/a/z", "t/b/f"] { make_file(1, [name]) }
+  steps = steps_with_change(bottom, () => {
+    _ = tasks.sleep(1s)
+    io.save("t/a/new", "")
+  })
+
+  expect steps.ends_with("{bottom}=512x1 {") ".repeat(100)}? ) t/b( t/b/f=512x1 ) )")
 }
