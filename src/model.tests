@@ -109,16 +109,27 @@ test "whichever call fails, a total is right or is marked, and never promises to
   ]
   world = World { files, closed: none }
   world.build()
-  Fs.failing_calls = [each(0..60)]
-  totals = (if each(true, false) {
+  truth = world.totals([:top])
+  is_survey = each(true, false)
+  var marked_runs = 0, calls_before_failure = 0
+
+  // This ends with the first run that's too short to reach its failure.
+  while Fs.failing_calls.is_empty() {
+    Fs.failing_calls = [calls_before_failure]
+    calls_before_failure += 1
+    totals = whole_totals(is_survey) catch _ { continue }
+    expect totals.private <= truth.private
+    expect totals == truth or not totals.is_complete
+    if not totals.is_complete { marked_runs += 1 }
+  }
+
+  expect marked_runs >= 10
+}
+
+fn whole_totals(is_survey: Bool) -> Totals {
+  if is_survey {
     survey.survey("t").rows[0].totals
   } else {
     removal.forecast(["t/a", "t"], []).totals
-  }) catch _ {
-    return
   }
-
-  truth = world.totals([:top])
-  expect totals.private <= truth.private
-  expect totals == truth or not totals.is_complete
 }
