@@ -16,3 +16,20 @@
 4. A total that includes an unreadable folder is marked as incomplete.
 5. Every link that would keep a file alive is named, or else I'm told that it wasn't found.
 6. Nothing on my disk is changed or deleted.
+
+## Other rules
+- A folder's own blocks are private to it. Symbolic links, pipes and devices count as files.
+- Symbolic links in a tree aren't followed. One can name the folder to survey or search, but can't
+  be selected for `free`, since removing it would free nothing behind it.
+- A mount point inside a folder is left out of its totals, with a line on standard error, and
+  doesn't make them incomplete. That covers bind mounts of files, and folders on another device,
+  such as Btrfs subvolumes. To count one, name it too. Without /proc, only a change of device shows.
+- The search does go into a mounted folder, if it's on the disk of a file that's being looked for.
+- An entry that can't be examined makes totals incomplete, as an unreadable folder does. One that
+  was removed after its folder was listed is simply left out.
+- A file that changes between two of its links, or is met more often than it has links, counts as
+  shared, and makes the totals that include both meetings incomplete.
+- Kept files are listed largest first, each under the first of its names in the selection.
+- What the search can't read is reported only if a link is still missing at the end. A link that's
+  just outside the searched folders gets a hint on standard error, and the exit code stays 0.
+- Paths are quoted as a shell reads them, with `$'…'` for control characters and invalid UTF-8.
