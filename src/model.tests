@@ -100,36 +100,103 @@ test "a forecast matches the model" (world: World, chosen: List<Place>) {
   expect forecast.kept.size == kept_count
 }
 
-// A call that fails must never pass for an empty folder, or for a file that's gone.
-test "whichever call fails, a total is right or is marked, and never promises too much" {
-  files = [
-    File { blocks: 1, home: :a_x, also_in: [:a_y] },
-    File { blocks: 2, home: :a_x_deep, also_in: [:outside] },
-    File { blocks: 4, home: :ab, also_in: [] },
-  ]
-  world = World { files, closed: none }
-  world.build()
-  truth = world.totals([:top])
-  is_survey = each(true, false)
-  var marked_runs = 0, calls_before_failure = 0
+// Runs `command` again and again, and fails a later call of it each time.
+fn fail_each_call(command: fn()) {
+  var calls_before_failure = 0
 
   // This ends with the first run that's too short to reach its failure.
   while Fs.failing_calls.is_empty() {
     Fs.failing_calls = [calls_before_failure]
     calls_before_failure += 1
-    totals = whole_totals(is_survey) catch _ { continue }
-    expect totals.private <= truth.private
-    expect totals == truth or not totals.is_complete
-    if not totals.is_complete { marked_runs += 1 }
+    command()
   }
+
+  Fs.failing_calls = []
+}
+
+fn linked_world() -> World {
+  files = [
+    File { blocks: 1, home: :a_x, also_in: [:a_y] },
+    File { blocks: 2, home: :a_x_deep, also_in: [:outside] },
+    File { blocks: 4, home: :ab, also_in: [] },
+    File { blocks: 8, home: :a_x, also_in: [:top, :ab, :a_x_deep] },
+  ]
+  World { files, closed: none }
+}
+
+fn expect_right_or_marked(totals: Totals, truth: Totals) {
+  expect totals.private <= truth.private
+  expect totals == truth or not totals.is_complete
+}
+
+// A call that fails must never pass for an empty folder, or for a file that's gone.
+test "whichever call fails, each row is right or is marked, and never promises too much" {
+  world = linked_world()
+  world.build()
+  var marked_runs = 0
+  fail_each_call(() => {
+    found = survey.survey("t") catch _ { return }
+    for row in found.rows {
+      place = Place.all.first_where(place => place.path == row.path) else panic("a made-up row")
+      expect_right_or_marked(row.totals, world.totals([place]))
+    }
+
+    expect found.rows[0].totals.is_complete == found.problems.is_empty()
+    if not found.rows[0].totals.is_complete { marked_runs += 1 }
+  })
 
   expect marked_runs >= 10
 }
 
-fn whole_totals(is_survey: Bool) -> Totals {
-  if is_survey {
-    survey.survey("t").rows[0].totals
-  } else {
-    removal.forecast(["t/a", "t"], []).totals
-  }
+test "whichever call fails, a forecast is right or is marked, and never promises too much" {
+  world = linked_world()
+  world.build()
+  var marked_runs = 0
+  fail_each_call(() => {
+    forecast = removal.forecast(["t/a", "t"], []) catch _ { return }
+    expect_right_or_marked(forecast.totals, world.totals([:top]))
+    expect forecast.totals.is_complete == forecast.problems.is_empty()
+    if not forecast.totals.is_complete { marked_runs += 1 }
+  })
+
+  expect marked_runs >= 10
+}
+
+test "whichever call of the search fails, each link is named, or is missed with a reason" {
+  world = linked_world()
+  world.build()
+  var selection_calls = 0
+  fail_each_call(() => {
+    _ = removal.forecast(["t/a/x"], []) catch _ {}
+    if Fs.failing_calls.is_empty() { selection_calls += 1 }
+  })
+
+  other_links: List<List<Text>> = [
+    ["t/ab/file3-2", "t/file3-1"],
+    ["outside/file1-1"],
+    ["t/a/y/file0-1"],
+  ]
+  var call = -1, runs_that_missed = 0
+  fail_each_call(() => {
+    call += 1
+    forecast = removal.forecast(["t/a/x"], ["t/ab", "t", "outside"]) catch _ {
+      expect call < selection_calls  // The search never costs the user the totals.
+      return
+    }
+
+    if call < selection_calls { return }
+    expect forecast.totals == world.totals([:a_x]) and forecast.problems.is_empty()
+    expect forecast.kept.size == other_links.size
+    for rank, file in forecast.kept {
+      expect file.other_links.sorted()
+        == other_links[rank].filter(link => file.other_links.has(link))
+      expect file.other_links.size + file.unfound_links == other_links[rank].size
+    }
+
+    has_missed = forecast.kept.any(file => file.unfound_links > 0)
+    expect has_missed == not forecast.search_problems.is_empty()
+    if has_missed { runs_that_missed += 1 }
+  })
+
+  expect runs_that_missed >= 10
 }
