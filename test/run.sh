@@ -61,5 +61,22 @@ expect_line "kept by ./t/new/data"
 top=$PWD
 (cd odd && expect_exit 0 free ../t/old -s "$top/t/new" -s . && expect_line "kept by $top/t/new/data")
 
+# A report that can't be written is an error, whether it's lost at its end or on the way.
+expect_lost_output() {
+  code=0
+  "$PROGRAM" "$@" > /dev/full 2> err || code=$?
+  if [ "$code" != 3 ] || ! grep -q '^wouldfree: the report was cut short: ' err; then
+    echo "$*: expected exit code 3 and a reason, but got $code: $(cat err)"
+    exit 1
+  fi
+}
+
+mkdir long
+(cd long && mkdir $(seq -f '%0200g' 2000))
+expect_lost_output survey t
+expect_lost_output survey long
+expect_lost_output free t/old --search t
+expect_lost_output free t/old --search missing  # This would otherwise exit with 1.
+
 expect_exit 2 survey missing
 expect_exit 0 --help
