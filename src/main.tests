@@ -1,5 +1,8 @@
 // These tests run the real main on a simulated machine.
 import file_details
+import io
+import sim
+import tasks
 import server/scenarios { CommandResult, run_command, start_command }
 import ./disks { make_file }
 
@@ -11,14 +14,26 @@ fn make_backups() {
   make_file(30_720, ["backups/wed/db"])
 }
 
+// A tree to change while a command runs. Whatever happens in t, u/f keeps the file alive.
+fn make_busy_tree() {
+  io.remove_tree("t")
+  io.remove_tree("u")
+  make_file(102_400, ["t/a/f", "u/f"])
+  io.make_folders("t/b")
+  _ = tasks.sleep(1s)  // so that a change gets a later time
+}
+
 // Changes to the machine's disk, which run on it as programs.
-type Setup = make_backups | close_tuesday
+type Setup = make_backups | close_tuesday | make_busy_tree | move_link_ahead | add_link_ahead
 
 fn run_setup(program: Str) -> u8 {
   setup = Setup.from_name(program) else return 127
   match setup {
     :make_backups => make_backups()
     :close_tuesday => file_details.chmod("backups/tue", 0)
+    :make_busy_tree => make_busy_tree()
+    :move_link_ahead => io.rename("t/a/f", "t/b/f")
+    :add_link_ahead => file_details.make_hard_link("t/a/f", "t/b/f")
   } catch _ {
     return 1
   }
@@ -28,8 +43,12 @@ fn run_setup(program: Str) -> u8 {
 
 fn set_up(setup: Setup) { expect run_command("", program: setup.name).exit_code == 0 }
 
+fn with_empty_disk(scene: fn()) {
+  scenarios.run(main, autostart: false, other_programs: run_setup, scene)
+}
+
 fn with_backups(scene: fn()) {
-  scenarios.run(main, autostart: false, other_programs: run_setup, () => {
+  with_empty_disk(() => {
     set_up(:make_backups)
     scene()
   })
@@ -148,5 +167,72 @@ test "a reader that goes away ends the tool with 141" with scenarios {
     process = start_command("survey backups")
     process.close_output()
     expect process.wait_for_exit(1m) == 141
+  })
+}
+
+// Makes the change just before each of the command's file operations in turn. Returns the different
+// results, from that of the earliest change to that of none.
+fn results_with_change(command: Str, change: Setup) -> List<CommandResult> {
+  var results = List<CommandResult>(), operation = 1
+  loop {
+    set_up(:make_busy_tree)
+    (result, changed) =
+      sim.pause_at_file_operation(operation, 1m, () => run_command(command), _ => set_up(change))
+    _ = results.push_unique(result)
+    if changed is none { return results }
+    operation += 1
+  }
+}
+
+fn busy_survey(in_a: Int, in_b: Int) -> CommandResult {
+  rows = [("t", 12_288, 102_400), ("t/a", 4096, in_a), ("t/b", 4096, in_b)]
+  var stdout = "   PRIVATE      SHARED       TOTAL  FOLDER\n"
+  for (path, private, shared) in rows {
+    for size in [private, shared, private + shared] { stdout.add("{"{size}".pad_start(10)}  ") }
+    stdout.add("{path}\n")
+  }
+
+  CommandResult { stdout }
+}
+
+// Either change lets the walk meet two names of a file that had two links, though one is outside.
+test "survey warns of a file that changes during the walk, and marks the total" with scenarios {
+  with_empty_disk(() => {
+    stdout = """
+         PRIVATE      SHARED       TOTAL              FOLDER
+           12288      102400      114688  incomplete  t
+            4096      102400      106496              t/a
+            4096      102400      106496              t/b
+
+      """
+    stderr = "wouldfree: 1 file changed during the walk\n"
+    noticed = CommandResult { exit_code: 1, stdout, stderr }
+    unchanged = busy_survey(in_a: 102_400, in_b: 0)
+    expect results_with_change("survey -b t", :move_link_ahead)
+      == [busy_survey(in_a: 0, in_b: 102_400), noticed, unchanged]
+    expect results_with_change("survey -b t", :add_link_ahead)
+      == [busy_survey(in_a: 102_400, in_b: 102_400), noticed, unchanged]
+  })
+}
+
+fn busy_forecast(name: Str, other_links: [Str] = ["u/f"]) -> CommandResult {
+  var stdout = "Would be freed: 12288\nWould be kept:  102400\n\n"
+  stdout.add("Other links keep 1 file alive:\n    102400  {name}\n")
+  for link in other_links { stdout.add("              kept by {link}\n") }
+  CommandResult { stdout }
+}
+
+test "free names a file that changes during the walk, and marks the totals" with scenarios {
+  with_empty_disk(() => {
+    noticed = CommandResult {
+      exit_code: 1,
+      stdout: "Would be freed: 12288 (incomplete)\nWould be kept:  102400 (incomplete)\n",
+      stderr: "wouldfree: t/a/f changed during the walk, so it isn't counted as freed\n",
+    }
+
+    expect results_with_change("free -b t -s u", :move_link_ahead)
+      == [busy_forecast("t/b/f"), noticed, busy_forecast("t/a/f")]
+    expect results_with_change("free -b t -s u", :add_link_ahead)
+      == [busy_forecast("t/a/f"), noticed]
   })
 }
