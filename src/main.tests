@@ -24,7 +24,13 @@ fn make_busy_tree() {
 }
 
 // Changes to the machine's disk, which run on it as programs.
-type Setup = make_backups | close_tuesday | make_busy_tree | move_link_ahead | add_link_ahead
+type Setup =
+  | make_backups
+  | close_tuesday
+  | make_busy_tree
+  | move_link_ahead
+  | add_link_ahead
+  | move_folder_ahead
 
 fn run_setup(program: Str) -> u8 {
   setup = Setup.from_name(program) else return 127
@@ -34,6 +40,7 @@ fn run_setup(program: Str) -> u8 {
     :make_busy_tree => make_busy_tree()
     :move_link_ahead => io.rename("t/a/f", "t/b/f")
     :add_link_ahead => file_details.make_hard_link("t/a/f", "t/b/f")
+    :move_folder_ahead => io.rename("t/a", "t/b")
   } catch _ {
     return 1
   }
@@ -234,5 +241,26 @@ test "free names a file that changes during the walk, and marks the totals" with
       == [busy_forecast("t/b/f"), noticed, busy_forecast("t/a/f")]
     expect results_with_change("free -b t -s u", :add_link_ahead)
       == [busy_forecast("t/a/f"), noticed]
+  })
+}
+
+// Moving a folder doesn't change the files in it, so only the walk can notice a second visit.
+test "a folder that takes another's name is never counted twice" with scenarios {
+  with_empty_disk(() => {
+    results =
+      results_with_change(each("free -b t -s u", "free -b t/a t/b -s u"), :move_folder_ahead)
+    for result in results {
+      if result.exit_code == 2 {
+        expect result == refusal("t/a: no such file or folder")
+        continue
+      }
+
+      freed = result.stdout.words().get(3)?.to_int()
+      expect freed is some(bytes) and bytes <= 3 * 4096
+      expect result.exit_code == Int(result.stdout.contains("(incomplete)"))
+      expect result.stdout.contains("(incomplete)") == result.stderr.contains("can't read t/")
+    }
+
+    expect results.any(result => result.exit_code == 1)  // Some moves came during the walk.
   })
 }

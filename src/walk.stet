@@ -45,8 +45,7 @@ pub fn Walker.take_problems(edit self) -> List<Problem> { replace(edit @problems
 // isn't a folder. What can't be read is a step and a problem, and not a failure.
 pub fn Walker.walk<E>(edit self, top: Path, visit: fn(Step) fails E) {
   top_name = top.display()
-  metadata = file_details.metadata(top, follow: true) else fail io.error(top, :missing)
-  if metadata.kind is not :folder { fail io.error(top, :not_folder) }
+  (metadata, opened) = open_top(top)
   if @visited.has(id_of(metadata)) { return }
 
   own_blocks = link_of(metadata) else fail io.error(top, :too_large)
@@ -54,23 +53,41 @@ pub fn Walker.walk<E>(edit self, top: Path, visit: fn(Step) fails E) {
   @walk_number += 1
   @open_folders.clear()  // `visit` may have ended the last walk by failing.
   @enter(top_name, own_blocks, visit)
-  @walk_below(top, visit) catch io.Error(e) {
-    @leave_until(top_name, visit)
-    @report(top_name, e.reason, visit)
+  match opened {
+    :open(folder) => @walk_below(folder, top_name, metadata.device, visit) catch io.Error(e) {
+      @leave_until(top_name, visit)
+      @report(top_name, e.reason, visit)
+    }
+    :unreadable(reason) => @report(top_name, reason, visit)
   }
 
   while @open_folders.pop() is not none { visit(:leave) }
 }
 
-fn Walker.walk_below<E>(edit self, top: Path, visit: fn(Step) fails E) {
-  prefix = with_slash(top.display())
-  folder = io.Folder.open_to_read(top)
-  bounds = Bounds {
-    device: file_details.metadata_of(folder).device,
-    mount_points: @mounts.points_below(folder),
-  }
+type Opened = open(io.Folder) | unreadable(FsError)
 
-  file_trees.walk_in(folder, entry => {
+// The metadata is that of the folder that was opened, if one was. Its name may have just passed to
+// a folder whose links were already counted, or opening it may have mounted a disk there.
+fn open_top(top: Path) -> (Metadata, Opened) {
+  named = file_details.metadata(top, follow: true) else fail io.error(top, :missing)
+  if named.kind is not :folder { fail io.error(top, :not_folder) }
+
+  folder = io.Folder.open_to_read(top) catch e { return (named, :unreadable(e.reason)) }
+  metadata = file_details.metadata_of(folder) catch e { return (named, :unreadable(e.reason)) }
+  (metadata, :open(folder))
+}
+
+fn Walker.walk_below<E>(
+  edit self,
+  top: io.Folder,
+  top_name: Str,
+  device: Int,
+  visit: fn(Step) fails E,
+) {
+  prefix = with_slash(top_name)
+  bounds = Bounds { device, mount_points: @mounts.points_below(top) }
+
+  file_trees.walk_in(top, entry => {
     // The library has no :leaving for a folder that fails, so paths say when a folder is done.
     if entry.event is :leaving(_) { return :enter }
 
