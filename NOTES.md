@@ -29,6 +29,8 @@
   was removed after its folder was listed is simply left out.
 - A file that changes between two of its links, or is met more often than it has links, counts as
   shared, and makes the totals that include both meetings incomplete.
+- If a kept file has changed by the time the search meets it, the totals stand and it's still listed,
+  but standard error says that it may have other links.
 - Kept files are listed largest first, each under the first of its names in the selection.
 - What the search can't read is reported only if a link is still missing at the end. A link that's
   just outside the searched folders gets a hint on standard error, and the exit code stays 0.

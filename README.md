@@ -37,8 +37,9 @@ It looks for those links under each `--search FOLDER`, or else under the current
 when it has them all. It says how many it didn't find. The totals don't depend on the search.
 
 Both commands take `--bytes`, for exact sizes. A total that includes an unreadable folder is marked
-`incomplete`. The exit code is 0 for a full answer, 1 if a total is incomplete or the search couldn't
-read somewhere that a missing link may be, 2 for a wrong argument, and 3 if output was lost.
+`incomplete`. The exit code is 0 for a full answer, 1 if a total is incomplete, a kept file changed
+during the search or the search couldn't read somewhere that a missing link may be, 2 for a wrong
+argument, and 3 if output was lost.
 
 ## What it can't see
 - Space that's held by something other than a hard link: a snapshot, a reflink, or a program that

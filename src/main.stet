@@ -97,11 +97,19 @@ fn run_free(options: FreeOptions, units: Units) -> Outcome {
   }
 
   warn_of(forecast.search_problems)
+  for file in forecast.kept {
+    if file.has_changed {
+      warn("{report.path_text(file.path)} changed during the search, so it may have other links")
+    }
+  }
+
   if forecast.kept.any(file => file.unfound_links > 0) {
     warn("some links weren't found. To look in more of the disk, use --search FOLDER")
   }
 
-  is_complete = forecast.totals.is_complete and forecast.search_problems.is_empty()
+  is_complete = forecast.totals.is_complete
+    and forecast.search_problems.is_empty()
+    and not forecast.kept.any(file => file.has_changed)
   print_report(is_complete, add => report.write_forecast(forecast, units, add))
 }
 

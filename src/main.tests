@@ -31,6 +31,7 @@ type Setup =
   | move_link_ahead
   | add_link_ahead
   | move_folder_ahead
+  | add_outside_link
 
 fn run_setup(program: Str) -> u8 {
   setup = Setup.from_name(program) else return 127
@@ -41,6 +42,7 @@ fn run_setup(program: Str) -> u8 {
     :move_link_ahead => io.rename("t/a/f", "t/b/f")
     :add_link_ahead => file_details.make_hard_link("t/a/f", "t/b/f")
     :move_folder_ahead => io.rename("t/a", "t/b")
+    :add_outside_link => file_details.make_hard_link("u/f", "u/g")
   } catch _ {
     return 1
   }
@@ -238,9 +240,21 @@ test "free names a file that changes during the walk, and marks the totals" with
     }
 
     expect results_with_change("free -b t -s u", :move_link_ahead)
-      == [busy_forecast("t/b/f"), noticed, busy_forecast("t/a/f")]
+      == [busy_forecast("t/b/f"), noticed, noticed_by_search(), busy_forecast("t/a/f")]
     expect results_with_change("free -b t -s u", :add_link_ahead)
-      == [busy_forecast("t/a/f"), noticed]
+      == [busy_forecast("t/a/f"), noticed, noticed_by_search()]
+  })
+}
+
+fn noticed_by_search() -> CommandResult {
+  stderr = "wouldfree: t/a/f changed during the search, so it may have other links\n"
+  CommandResult { ..busy_forecast("t/a/f"), exit_code: 1, stderr }
+}
+
+test "free warns of a link that's made too late for the search to expect it" with scenarios {
+  with_empty_disk(() => {
+    expect results_with_change("free -b t -s u", :add_outside_link)
+      == [busy_forecast("t/a/f", ["u/f", "u/g"]), noticed_by_search(), busy_forecast("t/a/f")]
   })
 }
 

@@ -1,7 +1,7 @@
 // Works out what removing a selection of folders together would free.
 import file_details
 import io
-import ./tally { ByteCount, FileId, Tally, Totals }
+import ./tally { ByteCount, FileId, Link, Tally, Totals }
 import ./walk { Problem, Step, Walker }
 
 // A file in the selection that would outlive its removal.
@@ -10,6 +10,7 @@ pub data KeptFile {
   bytes: ByteCount,
   other_links: List<Text> = [],  // the links outside the selection that the search found
   unfound_links: Size,           // how many more there are
+  has_changed: Bool = false,     // since the selection's walk, so those two may be wrong
 }
 
 pub data Forecast {
@@ -34,7 +35,7 @@ pub fn forecast(selected: [Path], searched: [Path]) -> Forecast {
 
   // The same walker leaves out the selection, so each link that it meets now is outside.
   var search = Search.new(selection.kept_files())
-  search.run(edit walker, searched)
+  search.run(edit walker, searched, selection.tally)
 
   Forecast {
     totals: selection.tally.totals,
@@ -105,13 +106,13 @@ fn Search.is_done(self) -> Bool {
   @unfinished_files == 0
 }
 
-fn Search.run(edit self, edit walker: Walker, searched: [Path]) {
+fn Search.run(edit self, edit walker: Walker, searched: [Path], selected: Tally) {
   // The search may begin above the place where the selection's disk is mounted.
   walker.wanted_devices = Set.of(@kept.map((file, _) => file.device))
   for top in searched {
     if @is_done() { return }
     walker.walk(top, step => {
-      if step is :file(path, link) { @record(link.file, path) }
+      if step is :file(path, link) { @record(link, path, selected) }
       if @is_done() { fail AllFound {} }
     }) catch failure {
       match failure {
@@ -122,7 +123,7 @@ fn Search.run(edit self, edit walker: Walker, searched: [Path]) {
   }
 }
 
-fn Search.record(edit self, file: FileId, path: Str) {
+fn Search.record(edit self, link: Link, path: Str, selected: Tally) {
   // Each link of a kept file is either named or still counted as not found.
   claim every id, before in old @kept {
     @kept.get(id) is some(after)
@@ -130,7 +131,14 @@ fn Search.record(edit self, file: FileId, path: Str) {
         == before.other_links.size + before.unfound_links
   }
 
-  edit kept = @kept.get(file) else return
+  edit kept = @kept.get(link.file) else return
+
+  // A link that was made or renamed meanwhile could be counted in place of one that's still
+  // unnamed.
+  if link.status != selected.files[link.file].status or kept.unfound_links == 0 {
+    kept.has_changed = true
+  }
+
   if kept.unfound_links == 0 { return }
   kept.other_links.push(path)
   kept.unfound_links -= 1
