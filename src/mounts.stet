@@ -5,7 +5,7 @@ import system
 import unix { FileInfo }
 
 // `parent` is the id of the mount that this one is attached to.
-data Mount { parent: Int, point: List<u8> }
+data Mount { id: Int, parent: Int, point: List<u8> }
 
 pub type MountTable { mounts: List<Mount> }
 
@@ -32,13 +32,24 @@ pub fn MountTable.points_below(self, top: io.Folder) -> Set<List<u8>> {
 // if the kernel is new enough to give it.
 fn MountTable.points_inside(self, folder: [u8], mount_id: Int?) -> Set<List<u8>> {
   prefix = if folder.ends_with("/") { copy folder } else { concat([folder, "/"]) }
-  var points = Set<List<u8>>()
-  for mount in @mounts {
-    if mount_id is some(id) and mount.parent != id { continue }
-    if mount.point.strip_prefix(prefix) is some(rest) { points.add(copy rest) }
+  var below = @mounts.filter(mount => mount.point.starts_with(prefix))
+  if mount_id is some(id) { below = attached_to(id, below) }
+
+  Set.of(below.map(mount => copy mount.point[prefix.size..]))
+}
+
+// Those that are attached to the mount `id`, or to one another from there, since a search goes into
+// some of them. The table may list a mount before its parent.
+fn attached_to(id: Int, mounts: [Mount]) -> List<Mount> {
+  var reached = Set.of([id]), size_before = 0
+  while reached.size > size_before {
+    size_before = reached.size
+    for mount in mounts {
+      if reached.has(mount.parent) { reached.add(mount.id) }
+    }
   }
 
-  points
+  mounts.filter(mount => reached.has(mount.parent))
 }
 
 // Each line begins "ID PARENT DEVICE ROOT POINT". See proc_pid_mountinfo(5).
@@ -46,8 +57,8 @@ fn parse(text: [u8]) -> MountTable? {
   var mounts = List<Mount>()
   for line in text.split('\n') {
     if line.is_empty() { continue }
-    [_, parent, _, _, point, ..] = line.split(' ').list() else return none
-    mounts.push(Mount { parent: try parent.to_int(), point: unescape(point) })
+    [id, parent, _, _, point, ..] = line.split(' ').list() else return none
+    mounts.push(Mount { id: try id.to_int(), parent: try parent.to_int(), point: unescape(point) })
   }
 
   MountTable { mounts }

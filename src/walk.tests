@@ -1,5 +1,6 @@
 import system { FakeDisk }
 import tasks
+import unix { FileIdentity }
 import ./disks { at, make_file }
 
 with Fs, Disk, FileInfo, FileControl = FakeDisk.new()
@@ -115,6 +116,32 @@ test "bind mounts on the same disk are left out, of files as well as folders" {
   var walker = Walker.new()
   expect walker.steps("t") == "t( t/own=512x1 )"
   expect walker.mounts_left_out() == ["t/bound", "t/hosts"]
+}
+
+// Otherwise a search would name it as one of the file's links, and stop short of a real one.
+test "a bind mount of a file is left out inside a wanted disk too" {
+  for name in ["t/disk/bound", "t/disk/own"] { make_file(1, [name]) }
+  Fs.mount("t/disk")
+  Fs.write_file(
+    "/proc/self/mountinfo",
+    "3 2 8:2 /own /here/t/disk/bound rw\n2 1 8:2 / /here/t/disk rw\n4 9 8:2 /x /here/t/disk/own rw\n",
+  )
+
+  var seeker = Walker.new()
+  _ = seeker.wanted_devices.add(file_details.metadata("t/disk", follow: false)?.device else -1)
+  FileInfo.id_of.answer_next(:ok(FileIdentity { mount: 1, created: none }))
+  expect seeker.steps("t") == "t( t/disk( t/disk/own=512x1 ) )"
+}
+
+test "a folder isn't walked if its mounts can't be told" {
+  make_file(1, ["t/f"])
+  Fs.write_file("/proc/self/mountinfo", "2 1 8:1 /x /elsewhere rw\n")
+  var walker = Walker.new()
+  FileInfo.real_path_of.answer_next(:failed(:other))
+  expect walker.steps("t") == "t( ? )"
+
+  Fs.write_file("/proc/self/mountinfo", "2 1 8:1\n")
+  expect Walker.new() fails io.Error { reason: :invalid, .. }
 }
 
 // The library closes the upper folders of a deep tree, and gives up on one that has changed when it
