@@ -73,6 +73,8 @@ pub data Totals { private: i128 = 0, shared: i128 = 0, is_complete: Bool = true 
 pub type Tally {
   pub readonly files: Map<FileId, Holding> = Map(),
   pub readonly totals: Totals = Totals {},
+  pub readonly links: ProofOnly<List<Link>> = proof_only([]),  // all that were added
+  pub readonly is_all_read: ProofOnly<Bool> = proof_only(true),
 }
   // Each file's blocks enter the totals exactly once, as either private or shared.
   claim @totals.private
@@ -82,18 +84,65 @@ pub type Tally {
     every _, held in @files { held.is_trusted() }
   }
 
+  // It's incomplete for no other reason than these two.
+  claim @totals.is_complete == (@is_all_read and every _, held in @files { held.is_trusted() })
+  claim every link: Link {
+    @links.count_of(link)
+      == if @files.get(link.file) is some(held) { held.reports.count_of(link.status) } else { 0 }
+  }
+
 // The status that came with each of the file's links in this tally.
 spec fn Tally.reports_of(self, file: FileId) -> [Status] {
   if @files.get(file) is some(held) { held.reports } else { [] }
 }
 
+// Whether the file looked the same through each of its links.
+pub spec fn is_steady_in(links: [Link], link: Link) -> Bool {
+  every other in links { other.file != link.file or other == link }
+}
+
+// SPEC.md's rules, in terms of nothing but the links that were added.
+pub proof fn Tally.follows_the_rules(self) {
+  // The files that are counted are just those that the links lead to.
+  claim every link in @links { @files.has(link.file) }
+  claim every file, held in @files { @links.has(Link { file, status: held.status }) }
+
+  // A file is private exactly when it held still, and every one of its links is here.
+  claim every link in @links {
+    @files[link.file].is_private()
+      == (is_steady_in(@links, link) and @links.count_of(link) == link.status.link_count)
+  }
+
+  // A total is complete exactly when all was read, and no file changed or was met too often.
+  claim @totals.is_complete
+    == (@is_all_read and every link in @links {
+      is_steady_in(@links, link) and @links.count_of(link) <= link.status.link_count
+    })
+
+  prove every link in @links {
+    @files.has(link.file)
+      and @files[link.file].is_private()
+        == (is_steady_in(@links, link) and @links.count_of(link) == link.status.link_count)
+      and @files[link.file].is_trusted()
+        == (is_steady_in(@links, link) and @links.count_of(link) <= link.status.link_count)
+  } by {
+    @holding_matches(link)
+  }
+
+  prove every file, held in @files { @links.has(Link { file, status: held.status }) } by {
+    prove @links.count_of(Link { file, status: held.status }) > 0
+  }
+}
+
 pub fn Tally.new() -> Tally {
   claim result.files.is_empty() and result.totals.is_complete
+  claim result.links.is_empty() and result.is_all_read
 
   Tally {}
 }
 
 pub fn Tally.add(edit self, link: Link) {
+  claim @links == old @links + [link] and @is_all_read == old @is_all_read
   claim @reports_of(link.file) == (old self).reports_of(link.file) + [link.status]
   claim every file: FileId {
     file == link.file or @reports_of(file) == (old self).reports_of(file)
@@ -107,19 +156,24 @@ pub fn Tally.add(edit self, link: Link) {
 
   claim @totals.is_complete == (old @totals.is_complete and @files[link.file].is_trusted())
 
+  spec links = @links + [link]
   @hold(link.file, Holding.of(link.status))
+  @links = proof_only(links)
 }
 
 // Records that something in the set couldn't be read.
 pub fn Tally.mark_incomplete(edit self) {
   claim not @totals.is_complete and identical(@files, old @files)
+  claim @links == old @links and not @is_all_read
 
   @totals.is_complete = false
+  @is_all_read = proof_only(false)
 }
 
 // Adds the links of another tally, which has none in common with this one.
 pub fn Tally.absorb(edit self, take other: Tally) {
   // No link is lost or made up.
+  claim @links == old @links + (old other).links
   claim every file: FileId {
     @reports_of(file) == (old self).reports_of(file) + (old other).reports_of(file)
       or @reports_of(file) == (old other).reports_of(file) + (old self).reports_of(file)
@@ -127,13 +181,18 @@ pub fn Tally.absorb(edit self, take other: Tally) {
 
   // A total that includes an incomplete one is incomplete.
   claim if @totals.is_complete { old @totals.is_complete and (old other).totals.is_complete }
+  claim @is_all_read == (old @is_all_read and (old other).is_all_read)
+
+  spec links = @links + other.links
 
   // Moving the smaller into the larger keeps a deep tree from costing its size at every level.
   var smaller = other
   if smaller.files.size > @files.size { swap(edit self, edit smaller) }
 
   @hold_all(smaller)
-  if not smaller.totals.is_complete { @mark_incomplete() }
+  if not smaller.totals.is_complete { @totals.is_complete = false }
+  @is_all_read = proof_only(@is_all_read and smaller.is_all_read)
+  @links = proof_only(links)
 }
 
 fn Tally.hold_all(edit self, other: Tally) {
@@ -142,6 +201,10 @@ fn Tally.hold_all(edit self, other: Tally) {
   }
 
   claim if @totals.is_complete { old @totals.is_complete }
+  claim @is_all_read == old @is_all_read
+  claim every file, held in other.files {
+    held.is_trusted() or (@files.has(file) and not @files[file].is_trusted())
+  }
 
   for file, held in other.files { @hold(file, held) }
 }
@@ -155,7 +218,47 @@ fn Tally.hold(edit self, file: FileId, more: Holding) {
   }
 
   @files[file] = held
+  @links = proof_only(@links + links_with(file, more.reports))
+  prove @reports_of(file) == (old self).reports_of(file) + more.reports
+  prove every other: FileId {
+    other == file or @reports_of(other) == (old self).reports_of(other)
+  }
+
+  prove every link: Link {
+    @links.count_of(link)
+      == (old @links).count_of(link) + links_with(file, more.reports).count_of(link)
+  }
+
   @totals.private += held.private_bytes()
   @totals.shared += held.shared_bytes()
   if not held.is_trusted() { @totals.is_complete = false }
+}
+
+spec fn links_with(file: FileId, reports: [Status]) -> [Link] {
+  claim every link: Link {
+    result.count_of(link) == if link.file == file { reports.count_of(link.status) } else { 0 }
+  }
+
+  status = reports.last() else return []
+  links_with(file, reports[..reports.size - 1]) + [Link { file, status }]
+}
+
+proof fn Tally.holding_matches(self, link: Link) {
+  require @links.has(link)
+  claim @files.has(link.file)
+  claim @files[link.file].is_steady == is_steady_in(@links, link)
+  claim if @files[link.file].is_steady {
+    @files[link.file].status == link.status
+      and @files[link.file].links_inside == @links.count_of(link)
+  }
+
+  prove @links.count_of(link) > 0
+  prove @reports_of(link.file).has(link.status)
+  prove every other in @links { @reports_of(other.file).has(other.status) } by {
+    prove @links.count_of(other) > 0
+  }
+
+  prove every status in @reports_of(link.file) { @links.has(Link { file: link.file, status }) } by {
+    prove @links.count_of(Link { file: link.file, status }) > 0
+  }
 }
