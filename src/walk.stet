@@ -6,7 +6,7 @@ import io
 import system { FsError }
 import unix { Metadata }
 import ./mounts { MountTable }
-import ./tally { ByteCount, FileId, Link, Status }
+import ./tally { ByteCount, FileId, Link, Status, Tally }
 
 const block_bytes = 512  // the unit of st_blocks, on every file system
 
@@ -17,6 +17,22 @@ pub type Step =
   | file(path: Str, link: Link)  // anything that isn't a folder
   | unreadable                   // the folder itself, or an entry in it
   | leave
+
+pub spec fn links_in(steps: [Step]) -> [Link] {
+  steps.flat_map(step => match step {
+    :enter(_, link) | :file(_, link) => [link]
+    :unreadable | :leave => []
+  })
+}
+
+pub spec fn is_all_read(steps: [Step]) -> Bool {
+  every step in steps { step is not :unreadable }
+}
+
+// Whether the tally has the links of these steps and no others, and knows if any was unreadable.
+pub spec fn is_tally_of(tally: Tally, steps: [Step]) -> Bool {
+  tally.links == links_in(steps) and tally.is_all_read == is_all_read(steps)
+}
 
 pub data Problem { path: Text, reason: FsError }
 
