@@ -61,8 +61,7 @@ type Selection {
 
 fn Selection.take_step(edit self, step: Step) {
   match step {
-    :enter(_, own_blocks) => @tally.add(own_blocks)
-    :file(path, link) => {
+    :enter(path, link) | :file(path, link) => {
       @tally.add(link)
       if not @tally.files[link.file].is_private() and not @names.has(link.file) {
         @names[link.file] = path

@@ -1,6 +1,7 @@
-import system { FakeDisk }
+import system { FakeDisk, FileTime }
 import tasks
 import ./disks { make_file }
+import ./tally { Status }
 
 with Fs, Disk, FileInfo, FileControl = FakeDisk.new()
 
@@ -57,6 +58,17 @@ test "a link that's renamed ahead of the walk isn't taken for the file's other l
 
   expect selection.tally.totals == Totals { private: 2 * folder, shared: 1024, is_complete: false }
   expect selection.changed_files() == ["a/f"] and selection.kept_files().is_empty()
+}
+
+test "a new folder that reuses the inode of a removed file is reported as changed" {
+  file = FileId { device: 1, inode: 7 }
+  status = Status { bytes: 512, link_count: 1, changed: FileTime.from_seconds(0) }
+  later = Status { bytes: folder, link_count: 1, changed: FileTime.from_seconds(1) }
+  var selection = Selection {}
+  selection.take_step(:file("a/f", Link { file, status }))
+  selection.take_step(:enter("a/later/new", Link { file, status: later }))
+  expect selection.tally.totals == Totals { shared: 512, is_complete: false }
+  expect selection.changed_files() == ["a/later/new"]
 }
 
 test "the other links are named, for the largest file first" {
