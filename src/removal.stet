@@ -1,8 +1,8 @@
 // Works out what removing a selection of folders together would free.
 import file_details
 import io
-import ./tally { ByteCount, FileId, Link, Tally, Totals }
-import ./walk { Problem, Step, Walker }
+import ./tally { ByteCount, FileId, Holding, Link, Tally, Totals }
+import ./walk { Problem, Step, Walker, is_tally_of }
 
 // A file in the selection that would outlive its removal.
 pub data KeptFile {
@@ -20,10 +20,65 @@ pub data Forecast {
   problems: List<Problem>,
   mounts_left_out: List<Text>,
   search_problems: List<Problem>,  // empty if every link was found anyway
+  source: ProofOnly<Source?>,
+}
+
+// What a forecast was made from: the selection's walk, its tally, and the lists by file.
+pub spec data Source {
+  steps: List<Step>,
+  tally: Tally,
+  names: Map<FileId, Text>,
+  kept: Map<FileId, KeptFile>,
+}
+
+spec fn is_listable(held: Holding) -> Bool { not held.is_private() and held.is_trusted() }
+
+// Whether the file is shared, `listed` has its size, and each of its links that's outside the tally
+// is either named or counted as not found.
+spec fn is_listing_of(listed: KeptFile, file: FileId, tally: Tally) -> Bool {
+  tally.files.get(file) is some(held)
+    and is_listable(held)
+    and listed.bytes == held.status.bytes
+    and listed.other_links.size + listed.unfound_links == held.status.link_count - held.links_inside
+}
+
+// Whether `kept` has all the shared files whose links could be counted, and no other.
+pub spec fn lists_shared_files(kept: Map<FileId, KeptFile>, tally: Tally) -> Bool {
+  (every file, held in tally.files { kept.has(file) or not is_listable(held) })
+    and every file, listed in kept { is_listing_of(listed, file, tally) }
+}
+
+// Whether each file whose links couldn't be counted has its name in `changed`.
+pub spec fn lists_changed_files(changed: [Text], names: Map<FileId, Text>, tally: Tally) -> Bool {
+  every file, held in tally.files {
+    held.is_trusted() or (names.get(file) is some(name) and changed.has(name))
+  }
 }
 
 // The totals come from the selection alone. `searched` only says where to look for the other links.
 pub fn forecast(selected: [Path], searched: [Path]) -> Forecast {
+  // The totals are the tally of the selection's links, whatever the search meets.
+  claim if succeeds {
+    result.source is some(source)
+      and is_tally_of(source.tally, source.steps)
+      and result.totals == source.tally.totals
+  }
+
+  // Each file that "Would be kept" counts is listed once, or is reported as changed.
+  claim if succeeds {
+    result.source is some(source)
+      and lists_shared_files(source.kept, source.tally)
+      and is_permutation(result.kept, source.kept.values())
+      and lists_changed_files(result.changed, source.names, source.tally)
+  }
+
+  // No space is kept without the user's being shown which file has it.
+  claim if succeeds and result.changed.is_empty() {
+    result.kept.sum(file => file.bytes) == result.totals.shared
+  }
+
+  claim if succeeds and result.totals.is_complete { result.changed.is_empty() }
+
   // A mistake in the last name shouldn't have to wait for the walks of the others.
   for folder in selected { check_selectable(folder) }
 
@@ -37,6 +92,14 @@ pub fn forecast(selected: [Path], searched: [Path]) -> Forecast {
   var search = Search.new(selection.kept_files())
   search.run(edit walker, searched, selection.tally)
 
+  spec source = Source {
+    steps: selection.steps,
+    tally: selection.tally,
+    names: selection.names,
+    kept: search.kept,
+  }
+
+  proof kept_files_add_up(search.kept, selection.tally)
   Forecast {
     totals: selection.tally.totals,
     kept: search.kept.values().sorted_by(file => -file.bytes),
@@ -44,6 +107,7 @@ pub fn forecast(selected: [Path], searched: [Path]) -> Forecast {
     problems,
     mounts_left_out,
     search_problems: if search.is_done() { [] } else { walker.take_problems() + search.problems },
+    source: proof_only(source),
   }
 }
 
@@ -57,9 +121,16 @@ fn check_selectable(folder: Path) {
 type Selection {
   tally: Tally = Tally.new(),
   names: Map<FileId, Text> = Map(),  // a name for each file that was ever seen to be shared
+  steps: ProofOnly<List<Step>> = proof_only([]),
 }
+  claim is_tally_of(@tally, @steps)
+  claim every file, held in @tally.files { held.is_private() or @names.has(file) }
+  claim every file, _ in @names { @tally.files.has(file) }
 
 fn Selection.take_step(edit self, step: Step) {
+  claim @steps == old @steps + [step]
+
+  @steps = proof_only(@steps + [step])
   match step {
     :enter(path, link) | :file(path, link) => {
       @tally.add(link)
@@ -73,8 +144,15 @@ fn Selection.take_step(edit self, step: Step) {
 }
 
 fn Selection.kept_files(self) -> Map<FileId, KeptFile> {
+  claim lists_shared_files(result, @tally)
+
   var kept = Map<FileId, KeptFile>()
   for file, path in @names {
+    invariant every id, listed in kept { is_listing_of(listed, id, @tally) }
+    invariant every id, _ in @names {
+      _rest.has(id) or kept.has(id) == is_listable(@tally.files[id])
+    }
+
     held = @tally.files[file]
     if held.is_private() or not held.is_trusted() { continue }
     unfound_links = held.status.link_count - held.links_inside
@@ -85,6 +163,9 @@ fn Selection.kept_files(self) -> Map<FileId, KeptFile> {
 }
 
 fn Selection.changed_files(self) -> List<Text> {
+  claim lists_changed_files(result, @names, @tally)
+  claim if @tally.totals.is_complete { result.is_empty() }
+
   @names.filter_map((file, path) => if @tally.files[file].is_trusted() { none } else { path })
 }
 
@@ -106,11 +187,18 @@ fn Search.is_done(self) -> Bool {
 }
 
 fn Search.run(edit self, edit walker: Walker, searched: [Path], selected: Tally) {
+  proved require lists_shared_files(@kept, selected)
+  claim lists_shared_files(@kept, selected)
+
   // The search may begin above the place where the selection's disk is mounted.
   walker.wanted_devices = Set.of(@kept.map((file, _) => file.device))
   for top in searched {
+    invariant lists_shared_files(@kept, selected)
+
     if @is_done() { return }
     walker.walk(top, step => {
+      invariant lists_shared_files(@kept, selected)
+
       if step is :file(path, link) { @record(link, path, selected) }
       if @is_done() { fail AllFound {} }
     }) catch failure {
@@ -130,6 +218,27 @@ fn Search.record(edit self, link: Link, path: Str, selected: Tally) {
         == before.other_links.size + before.unfound_links
   }
 
+  claim if lists_shared_files(old @kept, selected) { lists_shared_files(@kept, selected) }
+
+  // A link is named under its own file and no other, for as long as one is missing.
+  claim every id, before in old @kept {
+    @kept[id].path == before.path
+      and @kept[id].other_links
+        == if id == link.file and before.unfound_links > 0 {
+          before.other_links + [path]
+        } else {
+          before.other_links
+        }
+  }
+
+  // Unless the file is reported as changed, the link was expected, and shows the file as it was.
+  claim every id, before in old @kept {
+    @kept[id].has_changed
+      == (before.has_changed
+        or (id == link.file
+          and (before.unfound_links == 0 or selected.files.get(id)?.status != link.status)))
+  }
+
   edit kept = @kept.get(link.file) else return
 
   // A link that was made or renamed meanwhile could be counted in place of one that's still
@@ -142,4 +251,47 @@ fn Search.record(edit self, link: Link, path: Str, selected: Tally) {
   kept.other_links.push(path)
   kept.unfound_links -= 1
   if kept.unfound_links == 0 { @unfinished_files -= 1 }
+}
+
+proof fn kept_files_add_up(kept: Map<FileId, KeptFile>, tally: Tally) {
+  require lists_shared_files(kept, tally)
+  claim if every _, held in tally.files { held.is_trusted() } {
+    kept.values().sum(file => file.bytes) == tally.totals.shared
+  }
+
+  first_kept_files_add_up(kept, tally, kept.size)
+  if every _, held in tally.files { held.is_trusted() } {
+    sum_same(
+      tally.files.entry_list(),
+      entry => bytes_among(kept.keys()[..kept.size], entry),
+      entry => if entry.value.is_private() { 0 } else { entry.value.status.bytes },
+    )
+  }
+}
+
+spec fn bytes_among(files: [FileId], entry: MapEntry<FileId, Holding>) -> Int {
+  if files.has(entry.key) { entry.value.status.bytes } else { 0 }
+}
+
+// The two maps are in different orders, so this matches their files one at a time.
+proof fn first_kept_files_add_up(kept: Map<FileId, KeptFile>, tally: Tally, count: Int) {
+  require lists_shared_files(kept, tally), 0 <= count <= kept.size
+  claim kept.values()[..count].sum(file => file.bytes)
+    == tally.files.entry_list().sum(entry => bytes_among(kept.keys()[..count], entry))
+
+  if count == 0 { return }
+  first_kept_files_add_up(kept, tally, count - 1)
+  file = kept.keys()[count - 1]
+  prove kept.has(file) and tally.files.has(file)
+  prove not kept.keys()[..count - 1].has(file)
+  prove kept.keys()[..count] == kept.keys()[..count - 1] + [file]
+  at = tally.files.keys().find(file) else 0
+  prove tally.files.entry_list()[at].key == file
+  prove tally.files.entry_list()[at].value.status.bytes == kept.values()[count - 1].bytes
+  sum_differs_at(
+    tally.files.entry_list(),
+    at,
+    entry => bytes_among(kept.keys()[..count - 1], entry),
+    entry => bytes_among(kept.keys()[..count], entry),
+  )
 }
