@@ -60,6 +60,9 @@ pub fn Walker.take_problems(edit self) -> List<Problem> { replace(edit @problems
 // Walks `top`, apart from the folders that this walker has already been through. Fails if `top`
 // isn't a folder. What can't be read is a step and a problem, and not a failure.
 pub fn Walker.walk<E>(edit self, top: Path, visit: fn(Step) fails E) {
+  // A later walk still knows every folder that an earlier one entered.
+  claim every folder, _ in old @visited { @visited.has(folder) }
+
   top_name = top.display()
   (metadata, opened) = open_top(top)
   if @visited.has(id_of(metadata)) { return }
@@ -153,6 +156,12 @@ fn Walker.examine<E>(
 }
 
 fn Walker.enter<E>(edit self, path: Str, own_blocks: Link, visit: fn(Step) fails E) {
+  // No folder is entered twice, however the folders that are walked overlap.
+  proved require not @visited.has(own_blocks.file)
+  claim every folder: FileId {
+    @visited.has(folder) == (folder == own_blocks.file or (old @visited).has(folder))
+  }
+
   @visited[own_blocks.file] = @walk_number
   @open_folders.push(path)
   visit(:enter(path, own_blocks))
@@ -183,6 +192,17 @@ fn id_of(metadata: Metadata) -> FileId { FileId { device: metadata.device, inode
 
 // Returns none if the file system reports an impossible number of blocks.
 fn link_of(metadata: Metadata) -> Link? {
+  // A size is the blocks that are allocated, whatever the file's length.
+  claim (result is not none) == (0 <= metadata.blocks * 512 <= Int.max_value())
+  claim if result is some(link) { link.status.bytes == metadata.blocks * 512 }
+
+  // A file's identity, links and time of change are those that the system gave.
+  claim if result is some(link) {
+    link.file == FileId { device: metadata.device, inode: metadata.inode }
+      and link.status.changed == metadata.changed
+      and link.status.link_count == if metadata.kind is :folder { 1 } else { metadata.links }
+  }
+
   bytes = try ByteCount.of(try metadata.blocks.checked_mul(block_bytes))
 
   // A folder's count includes `.` and its subfolders' `..`, which don't keep it alive.
