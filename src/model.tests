@@ -71,11 +71,26 @@ fn World.totals(self, selection: [Place]) -> Totals {
   totals
 }
 
+// The folder's row, and then those of its subfolders, with the most private space first.
+fn World.rows(self, folder: Place, depth: Int) -> List<survey.Row> {
+  var rows: List<survey.Row> = [survey.Row { path: folder.path, totals: @totals([folder]) }]
+  if depth == 0 { return rows }
+
+  subfolders =
+    Place.all.filter(place => place.path.cut_last('/').0 == folder.path and place != folder)
+  for place in subfolders.sorted_by(below => (-@totals([below]).private, below.path)) {
+    if not @is_hidden(place.path) { rows.append(@rows(place, depth - 1)) }
+  }
+
+  rows
+}
+
 test "a survey matches the model" (world: World) {
   world.build()
-  listed = Place.all.filter(place => world.is_removed(place.path, [:top]))
-  expect survey.survey("t").rows.sorted_by(row => row.path[..])
-    == listed.map(place => survey.Row { path: place.path, totals: world.totals([place]) })
+  expect survey.survey("t").rows == world.rows(:top, depth: Place.all.size)
+  for depth in 0..3 {
+    expect survey.survey("t", depth).rows == world.rows(:top, depth)
+  }
 }
 
 test "a forecast matches the model" (world: World, chosen: List<Place>) {
@@ -95,9 +110,12 @@ test "a forecast matches the model" (world: World, chosen: List<Place>) {
     kept = forecast.kept.first_where(file => names.has(file.path.trim_prefix("./")))
     expect kept?.other_links.sorted() == findable.sorted()
     expect kept?.unfound_links == others.size - findable.size
+    expect kept?.bytes == Int(world.files[number].blocks) * 512 and kept?.has_changed == false
+    expect kept is some(file) and world.is_removed(file.path.trim_prefix("./"), selection)
   }
 
-  expect forecast.kept.size == kept_count
+  expect forecast.kept.size == kept_count and forecast.changed.is_empty()
+  expect forecast.kept.map(file => -file.bytes).is_sorted()
 }
 
 // Runs `command` again and again, and fails a later call of it each time.
