@@ -1,4 +1,6 @@
 // Works out the private and shared space of every folder in a tree.
+part lemmas/survey
+
 import ./tally { Tally, Totals }
 import ./walk { Problem, Step, Walker, is_all_read, is_tally_of, links_in }
 
@@ -47,8 +49,6 @@ pub spec fn is_row_of(row: Row, source: Source, steps: [Step]) -> Bool {
 pub proof fn unreadable_marks_the_row(row: Row, source: Source, steps: [Step], at: Int) {
   require is_row_of(row, source, steps), source.start <= at < source.end, steps[at] is :unreadable
   claim not row.totals.is_complete
-
-  prove steps[source.start..source.end][at - source.start] is :unreadable
 }
 
 // `max_depth` limits the rows, and not what their totals include.
@@ -139,7 +139,6 @@ fn Builder.finish_folder(edit self) {
   OpenFolder { path, tally, subfolders, entry } = @open.remove(@open.size - 1)
   depth = @open.size - 1
   proof steps_join(@steps, entry.start, @steps.size - 1, @steps.size)
-  prove is_tally_of(tally, @steps[entry.start..@steps.size])
   is_too_deep = @max_depth is some(deepest) and depth > deepest
   if not is_too_deep {
     spec source = Source { start: entry.start, end: @steps.size, tally }
@@ -156,24 +155,6 @@ fn Builder.finish_folder(edit self) {
   proof steps_join(@steps, @open[depth].entry.start, entry.start, @steps.size)
   @open[depth].tally.absorb(tally)
   prove has_its_steps(@open, depth, @steps)
-  prove every level in 0..depth { has_its_steps(@open, level, @steps) } by {
-    prove has_its_steps(old @open, level, old @steps)
-  }
-}
-
-proof fn earlier_steps_stay(steps: [Step], step: Step) {
-  claim every count in 0..=steps.size {
-    depth_after(steps + [step], count) == depth_after(steps, count)
-  }
-}
-
-proof fn steps_join(steps: [Step], start: Int, middle: Int, end: Int) {
-  require 0 <= start <= middle <= end <= steps.size
-  claim links_in(steps[start..end]) == links_in(steps[start..middle]) + links_in(steps[middle..end])
-  claim is_all_read(steps[start..end])
-    == (is_all_read(steps[start..middle]) and is_all_read(steps[middle..end]))
-
-  prove steps[start..end] == steps[start..middle] + steps[middle..end]
 }
 
 // This uses no recursion, since a tree can be deeper than the stack.

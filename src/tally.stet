@@ -2,6 +2,8 @@
 //
 // Linux says how many links a file has, but not where they are. So a file is private to a set when
 // the set has that many of its links. The caller has to add each link only once.
+part lemmas/tally
+
 import system { FileTime }
 
 pub type ByteCount = Int where it >= 0
@@ -128,10 +130,6 @@ pub proof fn Tally.follows_the_rules(self) {
   } by {
     @holding_matches(link)
   }
-
-  prove every file, held in @files { @links.has(Link { file, status: held.status }) } by {
-    prove @links.count_of(Link { file, status: held.status }) > 0
-  }
 }
 
 pub fn Tally.new() -> Tally {
@@ -232,33 +230,4 @@ fn Tally.hold(edit self, file: FileId, more: Holding) {
   @totals.private += held.private_bytes()
   @totals.shared += held.shared_bytes()
   if not held.is_trusted() { @totals.is_complete = false }
-}
-
-spec fn links_with(file: FileId, reports: [Status]) -> [Link] {
-  claim every link: Link {
-    result.count_of(link) == if link.file == file { reports.count_of(link.status) } else { 0 }
-  }
-
-  status = reports.last() else return []
-  links_with(file, reports[..reports.size - 1]) + [Link { file, status }]
-}
-
-proof fn Tally.holding_matches(self, link: Link) {
-  require @links.has(link)
-  claim @files.has(link.file)
-  claim @files[link.file].is_steady == is_steady_in(@links, link)
-  claim if @files[link.file].is_steady {
-    @files[link.file].status == link.status
-      and @files[link.file].links_inside == @links.count_of(link)
-  }
-
-  prove @links.count_of(link) > 0
-  prove @reports_of(link.file).has(link.status)
-  prove every other in @links { @reports_of(other.file).has(other.status) } by {
-    prove @links.count_of(other) > 0
-  }
-
-  prove every status in @reports_of(link.file) { @links.has(Link { file: link.file, status }) } by {
-    prove @links.count_of(Link { file: link.file, status }) > 0
-  }
 }
