@@ -51,18 +51,42 @@ On a million files with three links each, either command took 10 to 12 s, where 
 needs about 160 bytes of memory for each file, and more for each link that it names.
 
 ## What's proved, and what's tested
-Proved, for whatever links the walk reports (src/tally.stet):
+The walk (src/walk.stet) turns the disk into steps: a folder entered or left, a link met, or
+something unreadable. Most proofs start from those steps, and hold whatever they are. They stop at
+the numbers and lists, before those are printed.
+
+Proved of every total (src/tally.stet):
 - A file is private, or freed, exactly when as many of its links were met as the system says it
   has, and it looked the same through each.
-- Each file's blocks enter a total exactly once, as either private or shared.
-- Adding a subfolder's tally to its parent's loses no link and makes none up, and if either was
-  incomplete, so is the result.
+- Each file's blocks enter the total exactly once, as either private or shared.
+- The total is incomplete exactly when it includes something unreadable, or a file that changed
+  between two links or was met more often than it has links.
 
-It's also proved that the search counts as done only when no kept file has a link left to name, and
-the compiler checks that the program uses no call that changes a file.
+Proved of `survey` (src/survey.stet):
+- Each row is the total of just the steps from entering its folder to leaving it. So what's
+  unreadable marks every row above it. That each folder gets one row, and the order of the rows, are
+  only tested.
 
-The rest is only tested: that the walk meets each link once, reads its blocks, notices what's
-unreadable and leaves out mounts, that the right tallies are added together, that the right links
-are named, and the printing. The tests compare both commands with a plain model on generated trees,
-fail each of a walk's calls in turn, and delete random selections from a real disk to see what
-survives. Bind mounts are tested only against a made-up mount table.
+Proved of `free` (src/removal.stet):
+- The totals are those of the selection's steps, and the search can't alter them.
+- Each file that "Would be kept" counts is listed once, with its size, or is reported as changed. No
+  other file is listed. If none is reported as changed, the listed sizes add up to "Would be kept".
+- For each listed file, the links that are named and those counted as not found add up to the number
+  that it has outside the selection. That the search looks everywhere it should, and that the names
+  are the right ones, are only tested.
+
+Proved of the walk: a size is the allocated blocks that the system reports, and no folder is entered
+twice, going by its device and inode. The compiler also checks that the program uses no call that
+changes a file.
+
+Checked at run time: that a survey's walk never leaves more folders than it entered.
+
+The rest is only tested: that the walk meets each link once and in the right folder, notices what's
+unreadable and leaves out mounts, that all its steps are passed on, and the printing, warnings and
+exit codes. The tests:
+- compare both commands with a plain model, on generated trees
+- fail each call of a survey, of a selection's walk and of the search in turn
+- move or add a link, or move a folder, before each of a command's file operations in turn
+- delete random selections from a real disk to see what survives, and write to a full device
+
+Bind mounts are tested only against a made-up mount table.
