@@ -6,10 +6,29 @@ import subprocess
 
 PROGRAM = os.environ["PROGRAM"]
 FOLDERS = 1500
+ENTRIES = 1500
 
 
-def build(top, is_deep):
-    """Makes folders with the longest names, either in a chain or side by side."""
+def make_file(name, folder):
+    os.close(os.open(name, os.O_CREAT, dir_fd=folder))
+
+
+# The first links all come before the second ones, so each file is shared for a while.
+def make_linked_file(name, folder):
+    make_file(f"a{name}", folder)
+    os.link(f"a{name}", f"z{name}", src_dir_fd=folder, dst_dir_fd=folder)
+
+
+KINDS = {
+    "nothing": lambda name, folder: None,
+    "files": make_file,
+    "linked files": make_linked_file,
+    "folders": lambda name, folder: os.mkdir(name, dir_fd=folder),
+}
+
+
+def build(top, is_deep, make_entry):
+    """Makes folders with the longest names, in a chain or side by side, and then the entries."""
     os.mkdir(top)
     here = os.open(top, os.O_RDONLY)
     for number in range(FOLDERS):
@@ -19,6 +38,8 @@ def build(top, is_deep):
             below = os.open(name, os.O_RDONLY, dir_fd=here)
             os.close(here)
             here = below
+    for number in range(ENTRIES):
+        make_entry(f"entry{number}", here)
     os.close(here)
 
 
@@ -29,10 +50,22 @@ def cpu_seconds(*arguments):
     return after.ru_utime + after.ru_stime - before.ru_utime - before.ru_stime
 
 
-try:
-    build("flat", is_deep=False)
-    build("deep", is_deep=True)
-    flat, deep = cpu_seconds("free", "flat"), cpu_seconds("free", "deep")
-    assert deep <= 5 * flat + 0.25, f"{deep:.2f} s, against {flat:.2f} s when flat"
-finally:
-    subprocess.run(["rm", "-rf", "flat", "deep"], check=True)
+# The search has to go through the whole tree before it gets to this file's other link.
+os.mkdir("old")
+os.mkdir("new")
+make_file("old/f", None)
+os.link("old/f", "new/f")
+
+too_slow = []
+for kind, make_entry in KINDS.items():
+    try:
+        build("flat", False, make_entry)
+        build("deep", True, make_entry)
+        for command in ["survey --depth 0 {}", "free {}", "free old --search {} --search new"]:
+            flat, deep = (cpu_seconds(*command.format(top).split()) for top in ["flat", "deep"])
+            if deep > 5 * flat + 0.25:
+                too_slow.append(f"{command}, with {kind}: {deep:.2f} s, but {flat:.2f} s if flat")
+    finally:
+        subprocess.run(["rm", "-rf", "flat", "deep"], check=True)
+
+assert not too_slow, "\n".join(too_slow)
