@@ -4,6 +4,7 @@ part lemmas/removal
 import file_details
 import io
 import ./tally { ByteCount, FileId, Holding, Link, Tally, Totals }
+import ./trail { Trail }
 import ./walk { Problem, Step, Walker, is_tally_of }
 
 // A file in the selection that would outlive its removal.
@@ -29,7 +30,7 @@ pub data Forecast {
 pub spec data Source {
   steps: List<Step>,
   tally: Tally,
-  names: Map<FileId, Text>,
+  names: Map<FileId, Trail>,
   kept: Map<FileId, KeptFile>,
 }
 
@@ -51,9 +52,9 @@ pub spec fn lists_shared_files(kept: Map<FileId, KeptFile>, tally: Tally) -> Boo
 }
 
 // Whether each file whose links couldn't be counted has its name in `changed`.
-pub spec fn lists_changed_files(changed: [Text], names: Map<FileId, Text>, tally: Tally) -> Bool {
+pub spec fn lists_changed_files(changed: [Text], names: Map<FileId, Trail>, tally: Tally) -> Bool {
   every file, held in tally.files {
-    held.is_trusted() or (names.get(file) is some(name) and changed.has(name))
+    held.is_trusted() or (names.get(file) is some(name) and changed.has(name.text()))
   }
 }
 
@@ -122,7 +123,7 @@ fn check_selectable(folder: Path) {
 
 type Selection {
   tally: Tally = Tally.new(),
-  names: Map<FileId, Text> = Map(),  // a name for each file that was ever seen to be shared
+  names: Map<FileId, Trail> = Map(),  // a name for each file that was ever seen to be shared
   steps: ProofOnly<List<Step>> = proof_only([]),
 }
   claim is_tally_of(@tally, @steps)
@@ -158,7 +159,7 @@ fn Selection.kept_files(self) -> Map<FileId, KeptFile> {
     held = @tally.files[file]
     if held.is_private() or not held.is_trusted() { continue }
     unfound_links = held.status.link_count - held.links_inside
-    kept[file] = KeptFile { path, bytes: held.status.bytes, unfound_links }
+    kept[file] = KeptFile { path: path.text(), bytes: held.status.bytes, unfound_links }
   }
 
   kept
@@ -168,7 +169,11 @@ fn Selection.changed_files(self) -> List<Text> {
   claim lists_changed_files(result, @names, @tally)
   claim if @tally.totals.is_complete { result.is_empty() }
 
-  @names.filter_map((file, path) => if @tally.files[file].is_trusted() { none } else { path })
+  @names.filter_map((file, path) => if @tally.files[file].is_trusted() {
+    none
+  } else {
+    path.text()
+  })
 }
 
 type Search { kept: Map<FileId, KeptFile>, unfinished_files: Size, problems: List<Problem> = [] }
@@ -212,7 +217,7 @@ fn Search.run(edit self, edit walker: Walker, searched: [Path], selected: Tally)
   }
 }
 
-fn Search.record(edit self, link: Link, path: Str, selected: Tally) {
+fn Search.record(edit self, link: Link, path: Trail, selected: Tally) {
   // Each link of a kept file is either named or still counted as not found.
   claim every id, before in old @kept {
     @kept.get(id) is some(after)
@@ -227,7 +232,7 @@ fn Search.record(edit self, link: Link, path: Str, selected: Tally) {
     @kept[id].path == before.path
       and @kept[id].other_links
         == if id == link.file and before.unfound_links > 0 {
-          before.other_links + [path]
+          before.other_links + [path.text()]
         } else {
           before.other_links
         }
@@ -250,7 +255,7 @@ fn Search.record(edit self, link: Link, path: Str, selected: Tally) {
   }
 
   if kept.unfound_links == 0 { return }
-  kept.other_links.push(path)
+  kept.other_links.push(path.text())
   kept.unfound_links -= 1
   if kept.unfound_links == 0 { @unfinished_files -= 1 }
 }

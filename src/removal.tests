@@ -50,7 +50,7 @@ test "a link that's renamed ahead of the walk isn't taken for the file's other l
   var walker = Walker.new(), selection = Selection {}
   walker.walk("a", step => {
     selection.take_step(step)
-    if step is :file("a/f", _) {
+    if step is :file(path, _) and path.text() == "a/f" {
       _ = tasks.sleep(1s)
       io.rename("a/f", "a/later/f")
     }
@@ -65,8 +65,8 @@ test "a new folder that reuses the inode of a removed file is reported as change
   status = Status { bytes: 512, link_count: 1, changed: FileTime.from_seconds(0) }
   later = Status { bytes: folder, link_count: 1, changed: FileTime.from_seconds(1) }
   var selection = Selection {}
-  selection.take_step(:file("a/f", Link { file, status }))
-  selection.take_step(:enter("a/later/new", Link { file, status: later }))
+  selection.take_step(:file(Trail.top("a/f"), Link { file, status }))
+  selection.take_step(:enter(Trail.top("a/later/new"), Link { file, status: later }))
   expect selection.tally.totals == Totals { shared: 512, is_complete: false }
   expect selection.changed_files() == ["a/later/new"]
 }

@@ -2,6 +2,7 @@
 part lemmas/survey
 
 import ./tally { Tally, Totals }
+import ./trail { Trail }
 import ./walk { Problem, Step, Walker, is_all_read, is_tally_of, links_in }
 
 type RowId = index of Builder.rows
@@ -32,7 +33,7 @@ pub spec fn depth_after(steps: [Step], count: Int) -> Int {
 // Whether the walk enters the folder at step `start`, and stays inside it until step `end`.
 pub spec fn stays_inside(steps: [Step], path: Str, start: Int, end: Int) -> Bool {
   0 <= start < end <= steps.size
-    and (steps[start] is :enter(entered, _) and entered == path)
+    and (steps[start] is :enter(entered, _) and entered.text() == path)
     and every count in start + 1..end { depth_after(steps, count) > depth_after(steps, start) }
 }
 
@@ -73,7 +74,7 @@ pub fn survey(top: Path, max_depth: Size? = none) -> Survey {
 
 // A folder that the walk is still inside.
 type OpenFolder {
-  path: Text = "",
+  path: Trail = Trail.top(""),
   tally: Tally = Tally.new(),
   subfolders: List<RowId> = [],
   entry: ProofOnly<Entry> = proof_only(Entry { start: 0 }),
@@ -104,7 +105,7 @@ spec fn has_its_steps(open: [OpenFolder], level: Int, steps: [Step]) -> Bool {
 }
 
 spec fn is_still_open(folder: OpenFolder, level: Int, steps: [Step]) -> Bool {
-  stays_inside(steps, folder.path, folder.entry.start, steps.size)
+  stays_inside(steps, folder.path.text(), folder.entry.start, steps.size)
     and depth_after(steps, folder.entry.start) == level - 1
 }
 
@@ -143,7 +144,7 @@ fn Builder.finish_folder(edit self) {
   if not is_too_deep {
     spec source = Source { start: entry.start, end: @steps.size, tally }
     @rows.push(FinishedFolder {
-      row: Row { path, totals: tally.totals },
+      row: Row { path: path.text(), totals: tally.totals },
       subfolders,
       source: proof_only(source),
     })

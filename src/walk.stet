@@ -7,15 +7,16 @@ import system { FsError }
 import unix { Metadata }
 import ./mounts { MountTable }
 import ./tally { ByteCount, FileId, Link, Status, Tally }
+import ./trail { Trail }
 
 const block_bytes = 512  // the unit of st_blocks, on every file system
 
 // Each `enter` is matched by a `leave`, and the steps between them belong to that folder. A path
 // begins with the top folder, spelled as the user gave it.
 pub type Step =
-  | enter(path: Str, own_blocks: Link)
-  | file(path: Str, link: Link)  // anything that isn't a folder
-  | unreadable                   // the folder itself, or an entry in it
+  | enter(path: Trail, own_blocks: Link)
+  | file(path: Trail, link: Link)  // anything that isn't a folder
+  | unreadable                     // the folder itself, or an entry in it
   | leave
 
 pub spec fn links_in(steps: [Step]) -> [Link] {
@@ -44,7 +45,7 @@ pub type Walker {
   tops: Set<FileId> = Set(),
   walk_number: Int = 0,
   visited: Map<FileId, Int> = Map(),  // the number of the walk that entered each folder
-  open_folders: List<Text> = [],
+  open_folders: List<Frozen<Trail>> = [],
 }
 
 pub fn Walker.new() -> Walker { Walker { mounts: MountTable.read() } }
@@ -63,7 +64,7 @@ pub fn Walker.walk<E>(edit self, top: Path, visit: fn(Step) fails E) {
   // A later walk still knows every folder that an earlier one entered.
   claim every folder, _ in old @visited { @visited.has(folder) }
 
-  top_name = top.display()
+  trail = Trail.top(top.display())
   (metadata, opened) = open_top(top)
   if @visited.has(id_of(metadata)) { return }
 
@@ -71,16 +72,16 @@ pub fn Walker.walk<E>(edit self, top: Path, visit: fn(Step) fails E) {
   @tops.add(own_blocks.file)
   @walk_number += 1
   @open_folders.clear()  // `visit` may have ended the last walk by failing.
-  @enter(top_name, own_blocks, visit)
+  @enter(trail, own_blocks, visit)
   match opened {
-    :open(folder) => @walk_below(folder, top_name, metadata.device, visit) catch io.Error(e) {
-      @leave_until(top_name, visit)
-      @report(top_name, e.reason, visit)
+    :open(folder) => @walk_below(folder, metadata.device, visit) catch io.Error(e) {
+      @leave_until(1, visit)
+      @report(trail, e.reason, visit)
     }
-    :unreadable(reason) => @report(top_name, reason, visit)
+    :unreadable(reason) => @report(trail, reason, visit)
   }
 
-  while @open_folders.pop() is not none { visit(:leave) }
+  @leave_until(0, visit)
 }
 
 type Opened = open(io.Folder) | unreadable(FsError)
@@ -96,22 +97,18 @@ fn open_top(top: Path) -> (Metadata, Opened) {
   (metadata, :open(folder))
 }
 
-fn Walker.walk_below<E>(
-  edit self,
-  top: io.Folder,
-  top_name: Str,
-  device: Int,
-  visit: fn(Step) fails E,
-) {
-  prefix = with_slash(top_name)
-  bounds = Bounds { device, mount_points: @mounts.points_below(top) }
+fn Walker.walk_below<E>(edit self, top: io.Folder, device: Int, visit: fn(Step) fails E) {
+  bounds = Bounds.new(device, @mounts.points_below(top))
 
   file_trees.walk_in(top, entry => {
-    // The library has no :leaving for a folder that fails, so paths say when a folder is done.
+    // The library has no :leaving for a folder that fails, so depths say when a folder is done.
     if entry.event is :leaving(_) { return :enter }
 
-    path = prefix + system.decode_file_name(entry.relative_path)
-    @leave_until(path, visit)
+    path = Trail.inside(@open_folders[entry.depth - 1], system.decode_file_name(entry.name))
+
+    // A folder that fails after it was entered stays open, so that it's the one that's marked.
+    is_open = entry.event is :failed(_) and @open_folders.get(entry.depth)?.name == path.name
+    @leave_until(if is_open { entry.depth + 1 } else { entry.depth }, visit)
     @examine(entry, path, bounds, visit) catch io.Error(e) {
       @report(path, e.reason, visit)
       :skip
@@ -122,7 +119,7 @@ fn Walker.walk_below<E>(
 fn Walker.examine<E>(
   edit self,
   entry: file_trees.WalkEntry,
-  path: Str,
+  path: Trail,
   bounds: Bounds,
   visit: fn(Step) fails E,
 ) -> file_trees.WalkAction {
@@ -135,7 +132,7 @@ fn Walker.examine<E>(
 
   is_wanted = is_folder and @wanted_devices.has(metadata.device)
   if bounds.is_mount_point(entry.relative_path, metadata) and not is_wanted {
-    @mount_points.push((id_of(metadata), path))
+    @mount_points.push((id_of(metadata), path.text()))
     return :skip
   }
 
@@ -155,7 +152,7 @@ fn Walker.examine<E>(
   :enter
 }
 
-fn Walker.enter<E>(edit self, path: Str, own_blocks: Link, visit: fn(Step) fails E) {
+fn Walker.enter<E>(edit self, path: Trail, own_blocks: Link, visit: fn(Step) fails E) {
   // No folder is entered twice, however the folders that are walked overlap.
   proved require not @visited.has(own_blocks.file)
   claim every folder: FileId {
@@ -163,29 +160,39 @@ fn Walker.enter<E>(edit self, path: Str, own_blocks: Link, visit: fn(Step) fails
   }
 
   @visited[own_blocks.file] = @walk_number
-  @open_folders.push(path)
+  @open_folders.push(Frozen.of(path))
   visit(:enter(path, own_blocks))
 }
 
-// Leaves the open folders that `path` isn't in. The top one stays open.
-fn Walker.leave_until<E>(edit self, path: Str, visit: fn(Step) fails E) {
-  while @open_folders.size > 1 and not is_at_or_below(path, @open_folders[@open_folders.size - 1]) {
+// Leaves folders until just `open_count` are open.
+fn Walker.leave_until<E>(edit self, open_count: Size, visit: fn(Step) fails E) {
+  while @open_folders.size > open_count {
     _ = @open_folders.pop()
     visit(:leave)
   }
 }
 
-fn Walker.report<E>(edit self, path: Str, reason: FsError, visit: fn(Step) fails E) {
-  @problems.push(Problem { path, reason })
+fn Walker.report<E>(edit self, path: Trail, reason: FsError, visit: fn(Step) fails E) {
+  @problems.push(Problem { path: path.text(), reason })
   visit(:unreadable)
 }
 
 // Where one walk's file system ends.
-data Bounds { device: Int, mount_points: Set<List<u8>> }
+data Bounds { device: Int, mount_points: Set<List<u8>>, longest_point: Size }
+
+fn Bounds.new(device: Int, take mount_points: Set<List<u8>>) -> Bounds {
+  longest_point = mount_points.map(point => point.size).max() else 0
+  Bounds { device, mount_points, longest_point }
+}
+
+// Testing the size first saves hashing the whole of a deep path.
+fn Bounds.is_in_table(self, relative_path: [u8]) -> Bool {
+  relative_path.size <= @longest_point and @mount_points.has(relative_path)
+}
 
 // Only a folder's device counts, since an overlay gives each file that of the layer it's in.
 fn Bounds.is_mount_point(self, relative_path: [u8], metadata: Metadata) -> Bool {
-  @mount_points.has(relative_path) or (metadata.kind is :folder and metadata.device != @device)
+  @is_in_table(relative_path) or (metadata.kind is :folder and metadata.device != @device)
 }
 
 fn id_of(metadata: Metadata) -> FileId { FileId { device: metadata.device, inode: metadata.inode } }
@@ -208,13 +215,4 @@ fn link_of(metadata: Metadata) -> Link? {
   // A folder's count includes `.` and its subfolders' `..`, which don't keep it alive.
   link_count = if metadata.kind is :folder { 1 } else { metadata.links }
   Link { file: id_of(metadata), status: Status { bytes, link_count, changed: metadata.changed } }
-}
-
-fn with_slash(folder: Str) -> Text {
-  if folder.ends_with("/") { folder } else { "{folder}/" }
-}
-
-fn is_at_or_below(path: Str, folder: Str) -> Bool {
-  rest = path.strip_prefix(folder) else return false
-  rest.is_empty() or rest.starts_with("/")
 }

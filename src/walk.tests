@@ -7,8 +7,8 @@ with Fs, Disk, FileInfo, FileControl = FakeDisk.new()
 
 fn describe(step: Step) -> Text {
   match step {
-    :enter(path, _) => "{path}("
-    :file(path, link) => "{path}={link.status.bytes}x{link.status.link_count}"
+    :enter(path, _) => "{path.text()}("
+    :file(path, link) => "{path.text()}={link.status.bytes}x{link.status.link_count}"
     :unreadable => "?"
     :leave => ")"
   }
@@ -70,7 +70,7 @@ fn steps_with_change(trigger: Str, change: fn() fails io.Error) -> Text {
   var walker = Walker.new(), steps = List<Text>()
   walker.walk("t", step => {
     steps.push(describe(step))
-    if step is :file(path, _) and path == trigger { change() }
+    if step is :file(path, _) and path.text() == trigger { change() }
   })
 
   steps.join(" ")
@@ -155,4 +155,17 @@ test "a folder that's given up on halfway is the one that's marked" {
   })
 
   expect steps.ends_with("{bottom}=512x1 {") ".repeat(100)}? ) t/b( t/b/f=512x1 ) )")
+}
+
+test "whichever call fails in a deep tree, the walk has every step or says that it hasn't" {
+  for name in ["t/{"d/".repeat(70)}f", "t/d/z", "t/z"] { make_file(1, [name]) }
+  var unfailed = Walker.new(), call = 0
+  whole = unfailed.steps("t")
+  while Fs.failing_calls.is_empty() {
+    var walker = Walker.new()
+    Fs.failing_calls = [call]
+    call += 1
+    steps = walker.steps("t") catch _ { continue }
+    expect (steps == whole or steps.contains("?")) and steps.count("(") == steps.count(")")
+  }
 }
