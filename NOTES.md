@@ -1,6 +1,11 @@
 # Notes
 
 ## Open questions
+- **May package.stet say `may read anything`?** While it lists places, the runtime checks each
+  entry's whole path, so time grows with the square of a tree's depth, and anyone who can make
+  folders can stall a run. A chain of 4,000 with long names takes over a minute, and 0.3 s with that
+  line. But reads would no longer be confined to the named folders. Widening a limit is for the
+  owner to approve, so it's unchanged, and slow/deep.py fails until then.
 - **Where should the other links be looked for?** Linux can't list a file's names, so they take a
   search, and SPEC.md doesn't say how far. The user chooses, and the default is the current folder.
   Links that aren't found are still counted, so the totals never depend on the search.

@@ -150,3 +150,17 @@ test "the search goes down into the disk that the selection is on" {
   make_file(512, ["disk/old/a", "disk/new/a"])
   expect forecast(["disk/old"], ["."]).kept[0].other_links == ["./disk/new/a"]
 }
+
+// Spelling each of these paths would take 300 GB.
+test "a file that's only shared until its last link is met costs only its last name" {
+  status = Status { bytes: 512, link_count: 2, changed: FileTime.from_seconds(0) }
+  var selection = Selection {}, path = Trail.top("t")
+  for step in 0..100_000 {
+    path = Trail.inside(Frozen.of(path), "x".repeat(255))
+    file = FileId { device: 1, inode: step % 50_000 }
+    selection.take_step(:file(path, Link { file, status }))
+  }
+
+  expect selection.tally.totals == Totals { private: 50_000 * 512 }
+  expect selection.kept_files().is_empty() and selection.changed_files().is_empty()
+}

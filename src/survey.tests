@@ -1,6 +1,7 @@
 import file_details
-import system { FakeDisk }
+import system { FakeDisk, FileTime }
 import ./disks { make_file }
+import ./tally { FileId, Link, Status }
 
 with Fs, Disk, FileInfo, FileControl = FakeDisk.new()
 
@@ -47,4 +48,17 @@ test "a limit on depth hides rows, and changes no total" {
   all_rows = survey("t").rows
   depth = each(0..4)
   expect survey("t", depth).rows == all_rows.filter(shown => shown.path.count("/") <= depth)
+}
+
+// Spelling each of these paths would take 300 GB.
+test "a path that gets no row costs only its last name" {
+  status = Status { bytes: folder, link_count: 1, changed: FileTime.from_seconds(0) }
+  var builder = Builder { max_depth: 0 }, path = Trail.top("t")
+  for inode in 0..50_000 {
+    builder.take_step(:enter(path, Link { file: FileId { device: 1, inode }, status }))
+    path = Trail.inside(Frozen.of(path), "x".repeat(255))
+  }
+
+  for _ in 0..50_000 { builder.take_step(:leave) }
+  expect builder.rows_in_order() == [row("t", 50_000 * folder)]
 }

@@ -1,5 +1,9 @@
 #!/usr/bin/env python3
-"""Checks that a deep tree costs no more than a flat one, when the report is just as short."""
+"""Checks that a deep tree costs no more than a flat one, when the report is just as short.
+
+This fails, in about 100 s, while package.stet lists what may be read: see NOTES.md's questions.
+Run it in an empty folder, with PROGRAM set to the built program.
+"""
 import os
 import resource
 import subprocess
