@@ -60,6 +60,23 @@ test "a link that's renamed ahead of the walk isn't taken for the file's other l
   expect selection.changed_files() == ["a/f"] and selection.kept_files().is_empty()
 }
 
+test "a link that's renamed within one tick of the disk's clock isn't taken for another either" {
+  make_file(1024, ["outside/f"])
+  io.make_folders("a/later")
+  file_details.make_hard_link("outside/f", "a/new")
+  _ = tasks.sleep(1ms * each(0..10))  // The fake disk's clock ticks every 10 ms.
+  io.rename("a/new", "a/f", durable: false)
+  var walker = Walker.new(), selection = Selection {}
+  walker.walk("a", step => {
+    selection.take_step(step)
+    if step is :file(path, _) and path.text() == "a/f" {
+      io.rename("a/f", "a/later/f", durable: false)
+    }
+  })
+
+  expect selection.tally.totals == Totals { private: 2 * folder, shared: 1024, is_complete: false }
+}
+
 test "a new folder that reuses the inode of a removed file is reported as changed" {
   file = FileId { device: 1, inode: 7 }
   status = Status { bytes: 512, link_count: 1, changed: FileTime.from_seconds(0) }
