@@ -34,6 +34,8 @@
   was removed after its folder was listed is simply left out.
 - A file that changes between two of its links, or is met more often than it has links, counts as
   shared, and makes the totals that include both meetings incomplete.
+- The walk waits up to 25 ms at a file with several links that has only just changed, or a second on
+  a disk whose times are whole seconds, so that a further change would show.
 - If a kept file has changed by the time the search meets it, the totals stand and it's still listed,
   but standard error says that it may have other links.
 - Kept files are listed largest first, each under the first of its names in the selection.

@@ -3,13 +3,15 @@
 import file_details
 import file_trees
 import io
-import system { FsError }
+import system { FileTime, FsError }
+import tasks
 import unix { Metadata }
 import ./mounts { MountTable }
 import ./tally { ByteCount, FileId, Link, Status, Tally }
 import ./trail { Trail }
 
-const block_bytes = 512  // the unit of st_blocks, on every file system
+const block_bytes = 512   // the unit of st_blocks, on every file system
+const kernel_tick = 25ms  // The clock for file times moves every 10 ms at worst, and may be late.
 
 // Each `enter` is matched by a `leave`, and the steps between them belong to that folder. A path
 // begins with the top folder, spelled as the user gave it.
@@ -126,7 +128,7 @@ fn Walker.examine<E>(
   if entry.event is :failed(reason) { fail file_trees.error_at(entry, reason) }
 
   // An entry that was removed since the listing holds no space.
-  metadata = file_trees.metadata_of(entry) else return :skip
+  metadata = settled_metadata_of(entry) else return :skip
   is_folder = metadata.kind is :folder
   if is_folder != (entry.event is :found(:folder)) { fail file_trees.error_at(entry, :changed) }
 
@@ -150,6 +152,31 @@ fn Walker.examine<E>(
 
   @enter(path, link, visit)
   :enter
+}
+
+// A link that's renamed and met again is noticed by its file's time of change. But a second change
+// in the same tick leaves that time alone. So this waits out the tick, and sees that the link is
+// still here. It returns the first metadata, which then differs from any later if the file changed.
+fn settled_metadata_of(entry: file_trees.WalkEntry) -> Metadata? {
+  asked_at = Clock.now()
+  metadata = try file_trees.metadata_of(entry)
+  if metadata.kind is :folder or metadata.links <= 1 { return metadata }
+
+  wait = wait_to_settle(metadata.changed, asked_at) else return metadata
+  _ = tasks.sleep(wait)
+  if id_of(try file_trees.metadata_of(entry)) == id_of(metadata) { metadata } else { none }
+}
+
+// Returns none if the tick of `changed` is over. So it does for a time far ahead, which is by some
+// other clock.
+fn wait_to_settle(changed: FileTime, now: Moment) -> Duration? {
+  // A file never holds up the walk for long, whatever its time.
+  claim if result is some(wait) { wait <= 3s }
+
+  // Some disks keep only whole seconds.
+  tick = if changed.subsecond_nanos == 0 { 1s + kernel_tick } else { kernel_tick }
+  wait = tick - (now - changed.moment())
+  if 0s < wait <= tick + 1s { wait } else { none }
 }
 
 fn Walker.enter<E>(edit self, path: Trail, own_blocks: Link, visit: fn(Step) fails E) {

@@ -169,3 +169,21 @@ test "whichever call fails in a deep tree, the walk has every step or says that 
     expect (steps == whole or steps.contains("?")) and steps.count("(") == steps.count(")")
   }
 }
+
+test "a walk waits only until the tick of a file's last change is over" {
+  now = Moment.from_ms(100_500)
+  expect wait_to_settle(FileTime.from_seconds(100, 490_000_000), now) == 15ms
+  expect wait_to_settle(FileTime.from_seconds(100, 510_000_000), now) == 35ms
+  expect wait_to_settle(FileTime.from_seconds(100), now) == 525ms
+  expect wait_to_settle(FileTime.from_seconds(100, 400_000_000), now) is none
+  expect wait_to_settle(FileTime.from_seconds(each(99, 200)), now) is none
+  expect wait_to_settle(FileTime.from_seconds(each(Int.min_value(), Int.max_value())), now) is none
+}
+
+test "a tree that was just made is walked in full, with one short wait" {
+  for number in 0..20 { make_file(1, ["t/{number}", "u/{number}"]) }
+  io.rename("u/9", "u/again", durable: false)
+  var walker = Walker.new()
+  started = Clock.now()
+  expect walker.steps("t").count("=512x2") == 20 and Clock.now() - started < 100ms
+}
