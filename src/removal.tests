@@ -1,5 +1,6 @@
 import system { FakeDisk, FileTime }
 import tasks
+import unix { Entry }
 import ./disks { make_file }
 import ./tally { Status }
 
@@ -75,6 +76,14 @@ test "a link that's renamed within one tick of the disk's clock isn't taken for 
   })
 
   expect selection.tally.totals == Totals { private: 2 * folder, shared: 1024, is_complete: false }
+}
+
+// A name that's replaced while its folder is being listed may be given both early and late.
+test "a name that's listed twice isn't taken for the file's other link" {
+  make_file(1024, ["a/f", "outside/f"])
+  entry = Entry { name: copy "f".bytes, kind: :file }
+  FileInfo.read_folder.answer_next(:ok([entry, entry]))
+  expect forecast(["a"], []).totals == Totals { private: folder, shared: 1024 }
 }
 
 test "a new folder that reuses the inode of a removed file is reported as changed" {
