@@ -118,6 +118,29 @@ test "a forecast matches the model" (world: World, chosen: List<Place>) {
   expect forecast.kept.map(file => -file.bytes).is_sorted()
 }
 
+// Runs `command`, and has the next run's listings give the chosen entries again at their ends.
+fn repeat_in_listings(chosen: [u8], command: fn() fails io.Error) {
+  calls_before = FileInfo.read_folder.calls.size
+  command()
+  for call in copy FileInfo.read_folder.calls[calls_before..] {
+    :ok(entries) = call.result else panic("an open folder can be listed")
+    repeated = chosen.filter_map(number => entries.get(number % 8))
+    FileInfo.read_folder.answer_next(:ok(entries + repeated))
+  }
+}
+
+test "names that are listed again change no answer" (world: World, chosen: List<u8>) {
+  world.build()
+  repeat_in_listings(chosen, () => _ = survey.survey("t"))
+  expect survey.survey("t").rows == world.rows(:top, depth: Place.all.size)
+
+  if world.is_hidden("t/ab") { return }
+  once = removal.forecast(["t/ab"], ["."])
+  repeat_in_listings(chosen, () => _ = removal.forecast(["t/ab"], ["."]))
+  again = removal.forecast(["t/ab"], ["."])
+  expect again.totals == world.totals([:ab]) and again.kept == once.kept
+}
+
 // Runs `command` again and again, and fails a later call of it each time.
 fn fail_each_call(command: fn()) {
   var calls_before_failure = 0
