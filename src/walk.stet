@@ -47,8 +47,10 @@ pub type Walker {
   tops: Set<FileId> = Set(),
   walk_number: Int = 0,
   visited: Map<FileId, Int> = Map(),  // the number of the walk that entered each folder
-  open_folders: List<Frozen<Trail>> = [],
+  open_folders: List<OpenFolder> = [],
 }
+
+type OpenFolder { path: Frozen<Trail>, last_found: Text = "" }
 
 pub fn Walker.new() -> Walker { Walker { mounts: MountTable.read() } }
 
@@ -106,10 +108,17 @@ fn Walker.walk_below<E>(edit self, top: io.Folder, device: Int, visit: fn(Step) 
     // The library has no :leaving for a folder that fails, so depths say when a folder is done.
     if entry.event is :leaving(_) { return :enter }
 
-    path = Trail.inside(@open_folders[entry.depth - 1], system.decode_file_name(entry.name))
+    edit folder = @open_folders[entry.depth - 1]
+    path = Trail.inside(folder.path, system.decode_file_name(entry.name))
+
+    // A listing may repeat a name that was replaced meanwhile. Names come in order.
+    if entry.event is :found(_) {
+      if path.name == folder.last_found { return :skip }
+      folder.last_found = path.name
+    }
 
     // A folder that fails after it was entered stays open, so that it's the one that's marked.
-    is_open = entry.event is :failed(_) and @open_folders.get(entry.depth)?.name == path.name
+    is_open = entry.event is :failed(_) and @open_folders.get(entry.depth)?.path.name == path.name
     @leave_until(if is_open { entry.depth + 1 } else { entry.depth }, visit)
     @examine(entry, path, bounds, visit) catch io.Error(e) {
       @report(path, e.reason, visit)
@@ -187,7 +196,7 @@ fn Walker.enter<E>(edit self, path: Trail, own_blocks: Link, visit: fn(Step) fai
   }
 
   @visited[own_blocks.file] = @walk_number
-  @open_folders.push(Frozen.of(path))
+  @open_folders.push(OpenFolder { path: Frozen.of(path) })
   visit(:enter(path, own_blocks))
 }
 
