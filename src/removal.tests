@@ -190,3 +190,12 @@ test "a file that's only shared until its last link is met costs only its last n
   expect selection.tally.totals == Totals { private: 50_000 * 512 }
   expect selection.kept_files().is_empty() and selection.changed_files().is_empty()
 }
+
+// A plugged-in disk is mounted like this, under /run.
+test "the search gets to the selection's disk when that's mounted on another" {
+  for name in ["run/usb/old/other", "run/usb/new/other"] { make_file(0, [name]) }
+  for point in ["run", "run/usb"] { Fs.mount(point) }
+  Fs.write_file("/proc/self/mountinfo", "2 1 0:5 / /here/run rw\n3 2 8:2 / /here/run/usb rw\n")
+  make_file(512, ["run/usb/old/a", "run/usb/new/a"])
+  expect forecast(["run/usb/old"], ["."]).kept[0].other_links == ["./run/usb/new/a"]
+}
