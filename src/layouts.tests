@@ -1,0 +1,38 @@
+// Tries every way of mounting disks on the folders that lead to a tree.
+import io
+import system { FakeDisk }
+import ./disks { at, make_file }
+import ./removal
+
+with Fs, Disk, FileInfo, FileControl = FakeDisk.new()
+
+const nested = ["a", "a/b", "a/b/c"]
+
+// Returns the folders that it mounted.
+fn mount_some() -> List<Text> {
+  var points = List<Text>(), mountinfo = ""
+  for folder in nested {
+    io.make_folders(at(folder))
+    if each(false, true) {
+      Fs.mount(folder)
+      points.push(folder)
+      mountinfo.add("{points.size + 1} {points.size} 8:{points.size} / /here/{folder} rw\n")
+    }
+  }
+
+  Fs.write_file("/proc/self/mountinfo", mountinfo)
+  points
+}
+
+test "a search from above names every link that survives, whatever is mounted on the way" {
+  points = mount_some()
+  make_file(512, ["a/b/c/old/f", "a/b/c/new/f"])
+
+  // Selecting a folder further up takes the other link too, unless a mount is in between.
+  also = each("a/b/c/old", "a", "a/b")
+  survives = also == "a/b/c/old" or points.any(point => point.size > also.size)
+  forecast = removal.forecast(["a/b/c/old", at(also)], ["."])
+  expect forecast.kept.flat_map(file => file.other_links)
+    == if survives { ["./a/b/c/new/f"] } else { [] }
+  expect forecast.search_problems.is_empty()
+}
