@@ -30,6 +30,7 @@
   doesn't make them incomplete. That covers bind mounts of files, and folders on another device,
   such as Btrfs subvolumes. To count one, name it too. Without /proc, only a change of device shows.
 - The search does go into a mounted folder, if it's on the disk of a file that's being looked for.
+  It gets there even through other disks or the selection, if /proc lists the mount.
 - An entry that can't be examined makes totals incomplete, as an unreadable folder does. One that
   was removed after its folder was listed is simply left out.
 - A file that changes between two of its links, or is met more often than it has links, counts as

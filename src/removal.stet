@@ -103,13 +103,16 @@ pub fn forecast(selected: [Path], searched: [Path]) -> Forecast {
   }
 
   proof kept_files_add_up(search.kept, selection.tally)
+
+  // A place may have been tried both by a walk and for its mounts.
+  search_problems = Set.of(walker.take_problems() + search.problems).keys()
   Forecast {
     totals: selection.tally.totals,
     kept: search.kept.values().sorted_by(file => -file.bytes),
     changed: selection.changed_files(),
     problems,
     mounts_left_out,
-    search_problems: if search.is_done() { [] } else { walker.take_problems() + search.problems },
+    search_problems: if search.is_done() { [] } else { search_problems },
     source: proof_only(source),
   }
 }
@@ -199,7 +202,21 @@ fn Search.run(edit self, edit walker: Walker, searched: [Path], selected: Tally)
 
   // The search may begin above the place where the selection's disk is mounted.
   walker.wanted_devices = Set.of(@kept.map((file, _) => file.device))
+  @look_in(edit walker, searched, selected)
   for top in searched {
+    invariant lists_shared_files(@kept, selected)
+
+    if @is_done() { return }
+    disks = walker.wanted_disks_below(top)
+    @look_in(edit walker, disks, selected)
+  }
+}
+
+fn Search.look_in(edit self, edit walker: Walker, tops: [Path], selected: Tally) {
+  proved require lists_shared_files(@kept, selected)
+  claim lists_shared_files(@kept, selected)
+
+  for top in tops {
     invariant lists_shared_files(@kept, selected)
 
     if @is_done() { return }

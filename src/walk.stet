@@ -59,6 +59,33 @@ pub fn Walker.mounts_left_out(self) -> List<Text> {
   @mount_points.filter_map(((id, path)) => if @tops.has(id) { none } else { path })
 }
 
+// The mount points below `top` that have a wanted disk. A walk of `top` misses those that lie
+// behind another disk, or in a folder that an earlier walk went through. What can't be told is a
+// problem.
+pub fn Walker.wanted_disks_below(edit self, top: Path) -> List<Path> {
+  points = @mounts.points_below(io.Folder.open_to_read(top)) catch e {
+    @problems.push(Problem { path: top.display(), reason: e.reason })
+    return []
+  }
+
+  var disks = List<Path>()
+  for point in points {
+    path = top.inside(system.decode_file_name(point)) else continue  // It's mounted on / itself.
+    found = file_details.metadata(path, follow: false) catch e {
+      @problems.push(Problem { path: path.display(), reason: e.reason })
+      continue
+    }
+
+    if found is some(metadata) and @is_wanted(metadata) { disks.push(path) }
+  }
+
+  disks
+}
+
+fn Walker.is_wanted(self, metadata: Metadata) -> Bool {
+  metadata.kind is :folder and @wanted_devices.has(metadata.device)
+}
+
 // Returns the problems so far, and forgets them.
 pub fn Walker.take_problems(edit self) -> List<Problem> { replace(edit @problems, []) }
 
@@ -141,8 +168,7 @@ fn Walker.examine<E>(
   is_folder = metadata.kind is :folder
   if is_folder != (entry.event is :found(:folder)) { fail file_trees.error_at(entry, :changed) }
 
-  is_wanted = is_folder and @wanted_devices.has(metadata.device)
-  if bounds.is_mount_point(entry.relative_path, metadata) and not is_wanted {
+  if bounds.is_mount_point(entry.relative_path, metadata) and not @is_wanted(metadata) {
     @mount_points.push((id_of(metadata), path.text()))
     return :skip
   }
