@@ -118,6 +118,15 @@ test "bind mounts on the same disk are left out, of files as well as folders" {
   expect walker.mounts_left_out() == ["t/bound", "t/hosts"]
 }
 
+// Not even root may examine another user's FUSE mount.
+test "a mount point that can't be examined is left out like any other" {
+  for name in ["t/fuse/f", "t/own"] { make_file(1, [name]) }
+  Fs.write_file("/proc/self/mountinfo", "2 1 0:50 / /here/t/fuse rw\n")
+  Fs.denied = ["t/fuse"]
+  var walker = Walker.new()
+  expect walker.steps("t") == "t( t/own=512x1 )" and walker.mounts_left_out() == ["t/fuse"]
+}
+
 // Otherwise a search would name it as one of the file's links, and stop short of a real one.
 test "a bind mount of a file is left out inside a wanted disk too" {
   for name in ["t/disk/bound", "t/disk/own"] { make_file(1, [name]) }
