@@ -3,6 +3,9 @@ import io
 import system { FakeDisk }
 import ./disks { at, make_file }
 import ./removal
+import ./survey
+import ./tally { Totals }
+import ./walk { Problem }
 
 with Fs, Disk, FileInfo, FileControl = FakeDisk.new()
 
@@ -35,4 +38,25 @@ test "a search from above names every link that survives, whatever is mounted on
   expect forecast.kept.flat_map(file => file.other_links)
     == if survives { ["./a/b/c/new/f"] } else { [] }
   expect forecast.search_problems.is_empty()
+}
+
+test "what's mounted never changes a total, whether or not it can be examined" {
+  points = mount_some()
+  [first, ..] = points else return
+  if each(false, true) { Fs.denied = [points[each(0..points.size)]] }
+
+  // These are "." and the folders down to the first mount point. /proc is outside them.
+  expected = Totals { private: 4096 * (first.count("/") + 1) }
+  found = survey.survey(".")
+  expect found.rows[0].totals == expected and found.mounts_left_out == ["./{first}"]
+  expect removal.forecast(["."], []).totals == expected
+}
+
+test "a mount point that can't be examined is reported once, if a link may be there" {
+  points = mount_some()
+  [.., last] = points else return
+  make_file(512, ["old/f", "elsewhere/f"])
+  Fs.denied = [last]
+  expect removal.forecast(["old"], ["a"]).search_problems
+    == [Problem { path: last, reason: :denied }]
 }
