@@ -27,8 +27,9 @@
 - Symbolic links in a tree aren't followed. One can name the folder to survey or search, but can't
   be selected for `free`, since removing it would free nothing behind it.
 - A mount point inside a folder is left out of its totals, with a line on standard error, and
-  doesn't make them incomplete. That covers bind mounts of files, and folders on another device,
-  such as Btrfs subvolumes. To count one, name it too. Without /proc, only a change of device shows.
+  doesn't make them incomplete, even if it can't be examined. That covers bind mounts of files, and
+  folders on another device, such as Btrfs subvolumes. To count one, name it too. Without /proc,
+  only a folder on another device shows.
 - The search does go into a mounted folder, if it's on the disk of a file that's being looked for.
   It gets there even through other disks or the selection, if /proc lists the mount.
 - An entry that can't be examined makes totals incomplete, as an unreadable folder does. One that

@@ -43,7 +43,7 @@ pub type Walker {
   pub readonly problems: List<Problem> = [],
   pub wanted_devices: Set<Int> = Set(),  // a mounted folder on one of these is entered after all
   mounts: MountTable,
-  mount_points: List<(FileId, Text)> = [],  // those that were left out
+  mount_points: List<(FileId?, Text)> = [],  // those left out. Some can't be examined.
   tops: Set<FileId> = Set(),
   walk_number: Int = 0,
   visited: Map<FileId, Int> = Map(),  // the number of the walk that entered each folder
@@ -56,7 +56,11 @@ pub fn Walker.new() -> Walker { Walker { mounts: MountTable.read() } }
 
 // The mount points that walks have passed by, unless they had a walk of their own.
 pub fn Walker.mounts_left_out(self) -> List<Text> {
-  @mount_points.filter_map(((id, path)) => if @tops.has(id) { none } else { path })
+  @mount_points.filter_map(((id, path)) => if id is some(top) and @tops.has(top) {
+    none
+  } else {
+    path
+  })
 }
 
 // The mount points below `top` that have a wanted disk. A walk of `top` misses those that lie
@@ -148,7 +152,12 @@ fn Walker.walk_below<E>(edit self, top: io.Folder, device: Int, visit: fn(Step) 
     is_open = entry.event is :failed(_) and @open_folders.get(entry.depth)?.path.name == path.name
     @leave_until(if is_open { entry.depth + 1 } else { entry.depth }, visit)
     @examine(entry, path, bounds, visit) catch io.Error(e) {
-      @report(path, e.reason, visit)
+      if bounds.is_in_table(entry.relative_path) and not is_open {
+        @mount_points.push((none, path.text()))
+      } else {
+        @report(path, e.reason, visit)
+      }
+
       :skip
     }
   })
