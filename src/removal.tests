@@ -199,3 +199,19 @@ test "the search gets to the selection's disk when that's mounted on another" {
   make_file(512, ["run/usb/old/a", "run/usb/new/a"])
   expect forecast(["run/usb/old"], ["."]).kept[0].other_links == ["./run/usb/new/a"]
 }
+
+// The fake disk has no bind mounts. A folder that's moved ahead is met twice in just the same way.
+test "a folder that the search has met by a bind mount isn't a problem where it really is" {
+  make_file(512, ["old/f", "t/a/f", "far/f"])
+  io.make_folders("t/b")
+  Fs.write_file("/proc/self/mountinfo", "2 1 8:1 /here/t/b/real /here/t/a rw\n")
+  var walker = Walker.new()
+  _ = walker.wanted_devices.add(file_details.metadata("t", follow: false)?.device else -1)
+  var met = List<Text>()
+  walker.walk("t", step => if step is :file(path, _) {
+    met.push(path.text())
+    io.rename("t/a", "t/b/real")
+  })
+
+  expect met == ["t/a/f"] and walker.problems.is_empty()
+}
