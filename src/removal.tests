@@ -201,17 +201,18 @@ test "the search gets to the selection's disk when that's mounted on another" {
 }
 
 // The fake disk has no bind mounts. A folder that's moved ahead is met twice in just the same way.
-test "a folder that the search has met by a bind mount isn't a problem where it really is" {
+test "a folder that the search meets twice is searched once, whichever name is the bind mount" {
   make_file(512, ["old/f", "t/a/f", "far/f"])
   io.make_folders("t/b")
-  Fs.write_file("/proc/self/mountinfo", "2 1 8:1 /here/t/b/real /here/t/a rw\n")
+  bound = each("t/a", "t/b", "t/b/again")
+  Fs.write_file("/proc/self/mountinfo", "2 1 8:1 /x /here/{bound} rw\n")
   var walker = Walker.new()
   _ = walker.wanted_devices.add(file_details.metadata("t", follow: false)?.device else -1)
   var met = List<Text>()
   walker.walk("t", step => if step is :file(path, _) {
     met.push(path.text())
-    io.rename("t/a", "t/b/real")
+    io.rename("t/a", "t/b/again")
   })
 
-  expect met == ["t/a/f"] and walker.problems.is_empty()
+  expect met == ["t/a/f"] and walker.problems.is_empty() and walker.mounts_left_out().is_empty()
 }
