@@ -189,8 +189,12 @@ fn Walker.examine<E>(
   }
 
   if @visited.get(link.file) is some(earlier_walk) {
-    // One walk meets a folder twice only if it was moved meanwhile.
-    if earlier_walk == @walk_number { fail file_trees.error_at(entry, :changed) }
+    // One walk meets a folder twice if it was moved meanwhile, or by a bind mount of a wanted disk.
+    // A search has seen its links either way.
+    if earlier_walk == @walk_number and not @is_wanted(metadata) {
+      fail file_trees.error_at(entry, :changed)
+    }
+
     return :skip
   }
 
