@@ -1,4 +1,5 @@
 // Tries every way of mounting disks on the folders that lead to a tree.
+import file_details
 import io
 import system { FakeDisk }
 import ./disks { at, make_file }
@@ -59,4 +60,12 @@ test "a mount point that can't be examined is reported once, if a link may be th
   Fs.denied = [last]
   expect removal.forecast(["old"], ["a"]).search_problems
     == [Problem { path: last, reason: :denied }]
+}
+
+test "a wanted disk that can't be listed is reported, wherever it's mounted" {
+  _ = mount_some()
+  make_file(512, ["a/b/c/old/f", "a/b/c/new/f"])
+  file_details.chmod("a/b/c", 0o100)
+  expect removal.forecast(["a/b/c/old"], ["."]).search_problems
+    == [Problem { path: "./a/b/c", reason: :denied }]
 }

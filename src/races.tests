@@ -47,8 +47,7 @@ test "no changes between two links free a file that's kept" (delay: Delay, chang
   expect_not_freed(() => for change in changes { make(change) })
 }
 
-test "nor do changes by another task" (delay: Delay, changes: List<(Delay, Change)>) {
-  build(delay)
+fn expect_not_freed_during(changes: [(Delay, Change)]) {
   _ = tasks.all(
     () => expect_not_freed(() => _ = tasks.sleep(1ms)),
     () => for (wait, change) in changes {
@@ -56,4 +55,14 @@ test "nor do changes by another task" (delay: Delay, changes: List<(Delay, Chang
       make(change)
     },
   )
+}
+
+test "nor do changes by another task" (delay: Delay, changes: List<(Delay, Change)>) {
+  build(delay)
+  expect_not_freed_during(changes)
+}
+
+test "nor does a move while the walk waits for the tick to end" {
+  build(each(0..10))
+  expect_not_freed_during([(each(0..4), :move(:a, :b))])
 }
