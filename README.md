@@ -39,16 +39,19 @@ when it has them all. It says how many it didn't find. The totals don't depend o
 Both commands take `--bytes`, for exact sizes. A total that includes an unreadable folder is marked
 `incomplete`. The exit code is 0 for a full answer, 1 if a total is incomplete, a kept file changed
 during the search or the search couldn't read somewhere that a missing link may be, 2 for a wrong
-argument, and 3 if output was lost.
+argument, and 3 if output was lost. A closed pipe, as with `| head`, ends it quietly with 141.
 
 ## What it can't see
 - Space that's held by something other than a hard link: a snapshot, a reflink, or a program that
   has the file open.
 - One instant of a tree that's changing. It notices a file that changes between two of its links,
-  but not every change.
+  but not every change. What's renamed just before the walk gets to it may be missed.
+- Bind-mounted files, if there's no /proc.
+- Anything by a relative path, from a working folder whose own path is over 4,096 bytes.
 
 On a million files with three links each, either command took 10 to 12 s, where `du` took 8 s. It
-needs about 160 bytes of memory for each file, and more for each link that it names.
+needs about 160 bytes of memory for each file, and more for each link that it names. Time grows with
+the square of a tree's depth: 4,000 nested folders with 255-byte names took a minute and 340 MB.
 
 ## What's proved, and what's tested
 The walk (src/walk.stet) turns the disk into steps: a folder entered or left, a link met, or
@@ -75,18 +78,23 @@ Proved of `free` (src/removal.stet):
   that it has outside the selection. That the search looks everywhere it should, and that the names
   are the right ones, are only tested.
 
-Proved of the walk: a size is the allocated blocks that the system reports, and no folder is entered
-twice, going by its device and inode. The compiler also checks that the program uses no call that
-changes a file.
+Proved of parts of the walk: the function that turns the system's metadata into a link gives the
+allocated blocks as its size, and one walker never records a folder as entered twice, going by its
+device and inode. That the function gets the right metadata, that a selection uses one walker, and
+that it skips what's in such a folder are only tested. The compiler also checks that the program
+uses no call that changes a file.
 
 Checked at run time: that a survey's walk never leaves more folders than it entered.
 
 The rest is only tested: that the walk meets each link once and in the right folder, notices what's
-unreadable and leaves out mounts, that all its steps are passed on, and the printing, warnings and
-exit codes. The tests:
-- compare both commands with a plain model, on generated trees
+unreadable and leaves out mounts, that all its steps are passed on, and the spelling of paths, the
+printing, warnings and exit codes. The tests:
+- compare both commands with a plain model, on generated trees, also when listings repeat names
 - fail each call of a survey, of a selection's walk and of the search in turn
 - move or add a link, or move a folder, before each of a command's file operations in turn
+- change a file's links during a walk, even within one tick of the disk's clock
+- try every layout of three nested mounts
 - delete random selections from a real disk to see what survives, and write to a full device
 
-Bind mounts are tested only against a made-up mount table.
+Bind mounts are tested only against a made-up mount table. A coarse clock and a repeated name are
+tested only on a simulated disk.
