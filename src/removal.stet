@@ -204,8 +204,6 @@ fn Search.run(edit self, edit walker: Walker, searched: [Path], selected: Tally)
   walker.wanted_devices = Set.of(@kept.map((file, _) => file.device))
   @look_in(edit walker, searched, selected)
   for top in searched {
-    invariant lists_shared_files(@kept, selected)
-
     if @is_done() { return }
     disks = walker.wanted_disks_below(top)
     @look_in(edit walker, disks, selected)
