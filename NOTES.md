@@ -1,24 +1,7 @@
 # Notes
 
 ## Open questions
-- **May package.stet say `may read anything`?** While it lists places, the runtime checks each
-  entry's whole path, so time grows with the square of a tree's depth, and anyone who can make
-  folders can stall a run. A chain of 4,000 with long names takes about a minute, and 0.3 s with that
-  line. But reads would no longer be confined to the named folders. Widening a limit is for the
-  owner to approve, so it's unchanged, and slow/deep.py fails until then.
-- **Where should the other links be looked for?** Linux can't list a file's names, so they take a
-  search, and SPEC.md doesn't say how far. The user chooses, and the default is the current folder.
-  Links that aren't found are still counted, so the totals never depend on the search.
-- **Does a folder include what's mounted inside it?** SPEC.md doesn't say. Here it doesn't, since
-  that space is on another disk or has another name.
-- **Should it refuse to run without /proc?** Here it runs, with no warning. It then can't tell a
-  bind-mounted file from a link, and may count it as freed.
-- **Should an entry that vanishes during the walk mark the total?** Here it doesn't, or few totals
-  of a busy disk would be complete. But a folder that's renamed just before the walk gets to it looks
-  the same, so all that's in it is missed, with no mark.
-- **Should space that something else holds count as freed?** SPEC.md speaks only of links, so a file
-  that's open, reflinked or in a snapshot does, though its space won't come back yet. The
-  alternative is to look at each file's extents and at every process, which needs far more access.
+None.
 
 ## Rules that must always hold
 1. I'm never promised space that a link would keep: a file counts as freed, or as private, only when
@@ -28,7 +11,8 @@
 3. Sizes are the blocks that are really allocated, and not the lengths of files.
 4. A total that includes an unreadable folder is marked as incomplete.
 5. Every link that would keep a file alive is named, or else I'm told that it wasn't found.
-6. Nothing on my disk is changed or deleted.
+6. Nothing on my disk is changed or deleted, and reads stay confined to the folders that I name, as
+   package.stet has it.
 
 ## Other rules
 - A folder's own blocks are private to it. Symbolic links, pipes and devices count as files.

@@ -43,7 +43,7 @@ argument, and 3 if output was lost. A closed pipe, as with `| head`, ends it qui
 
 ## What it can't see
 - Space that's held by something other than a hard link: a snapshot, a reflink, or a program that
-  has the file open.
+  has the file open. It counts as freed, though it won't come back until that lets go.
 - One instant of a tree that's changing. It notices a file that changes between two of its links,
   but not every change. What's renamed just before the walk gets to it may be missed.
 - Bind-mounted files, if there's no /proc.
