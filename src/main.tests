@@ -23,6 +23,13 @@ fn make_busy_tree() {
   _ = tasks.sleep(1s)  // so that a change gets a later time
 }
 
+// One file, with a link in t/a and another that's either t/z/f or t/z itself.
+fn make_pair(second_link: Str) {
+  io.remove_tree("t")
+  make_file(4096, ["t/a/f", second_link])
+  _ = tasks.sleep(1s)
+}
+
 // Changes to the machine's disk, which run on it as programs.
 type Setup =
   | make_backups
@@ -32,6 +39,10 @@ type Setup =
   | add_link_ahead
   | move_folder_ahead
   | add_outside_link
+  | make_pair_of_folders
+  | make_folder_and_link
+  | rename_last_folder
+  | remove_last_link
 
 fn run_setup(program: Str) -> u8 {
   setup = Setup.from_name(program) else return 127
@@ -43,6 +54,10 @@ fn run_setup(program: Str) -> u8 {
     :add_link_ahead => file_details.make_hard_link("t/a/f", "t/b/f")
     :move_folder_ahead => io.rename("t/a", "t/b")
     :add_outside_link => file_details.make_hard_link("u/f", "u/g")
+    :make_pair_of_folders => make_pair("t/z/f")
+    :make_folder_and_link => make_pair("t/z")
+    :rename_last_folder => io.rename("t/z", "t/y")
+    :remove_last_link => io.remove("t/z")
   } catch _ {
     return 1
   }
@@ -181,10 +196,14 @@ test "a reader that goes away ends the tool with 141" with scenarios {
 
 // Makes the change just before each of the command's file operations in turn. Returns the different
 // results, from that of the earliest change to that of none.
-fn results_with_change(command: Str, change: Setup) -> List<CommandResult> {
+fn results_with_change(
+  command: Str,
+  change: Setup,
+  tree: Setup = :make_busy_tree,
+) -> List<CommandResult> {
   var results = List<CommandResult>(), operation = 1
   loop {
-    set_up(:make_busy_tree)
+    set_up(tree)
     (result, changed) =
       sim.pause_at_file_operation(operation, 1m, () => run_command(command), _ => set_up(change))
     _ = results.push_unique(result)
@@ -276,5 +295,56 @@ test "a folder that takes another's name is never counted twice" with scenarios 
     }
 
     expect results.any(result => result.exit_code == 1)  // Some moves came during the walk.
+  })
+}
+
+fn pair_survey(second_folder: Str) -> CommandResult {
+  stdout = """
+       PRIVATE      SHARED       TOTAL  FOLDER
+         16384           0       16384  t
+          4096        4096        8192  t/a
+          4096        4096        8192  {second_folder}
+
+    """
+  CommandResult { stdout }
+}
+
+const missed_folder = "wouldfree: can't read t/z: no such file or folder\n"
+
+test "survey names a folder that's renamed before the walk reaches it" with scenarios {
+  with_empty_disk(() => {
+    stdout = """
+         PRIVATE      SHARED       TOTAL              FOLDER
+            8192        4096       12288  incomplete  t
+            4096        4096        8192              t/a
+
+      """
+    noticed = CommandResult { exit_code: 1, stdout, stderr: missed_folder }
+    expect results_with_change("survey --bytes t", :rename_last_folder, :make_pair_of_folders)
+      == [pair_survey("t/y"), noticed, pair_survey("t/z")]
+  })
+}
+
+test "so does free, and it marks both totals" with scenarios {
+  with_empty_disk(() => {
+    [whole, noticed] = results_with_change("free -b t", :rename_last_folder, :make_pair_of_folders)
+      else panic("the folder is either counted or missed")
+    expect whole == CommandResult { stdout: "Would be freed: 16384\nWould be kept:  0\n" }
+    expect noticed.exit_code == 1 and noticed.stderr.starts_with(missed_folder)
+    expect noticed.stdout.lines()[..2]
+      == ["Would be freed: 8192 (incomplete)", "Would be kept:  4096 (incomplete)"]
+  })
+}
+
+test "a link that's removed before the walk reaches it is left out quietly" with scenarios {
+  with_empty_disk(() => {
+    results = results_with_change("survey --bytes t", :remove_last_link, :make_folder_and_link)
+    for result in results {
+      expect result.exit_code == 0 and result.stderr == ""
+      expect not result.stdout.contains("incomplete")
+    }
+
+    // In one, the walk met t/a/f while the file still had its other link.
+    expect results.any(result => result.stdout.contains(" 8192        4096       12288  t\n"))
   })
 }
