@@ -13,6 +13,8 @@ None.
 5. Every link that would keep a file alive is named, or else I'm told that it wasn't found.
 6. Nothing on my disk is changed or deleted, and reads stay confined to the folders that I name, as
    package.stet has it.
+7. No total passes for complete if it leaves out a subfolder that the walk listed, unless that's a
+   mount.
 
 ## Other rules
 - A folder's own blocks are private to it. Symbolic links, pipes and devices count as files.
@@ -24,8 +26,12 @@ None.
   only a folder on another device shows.
 - The search does go into a mounted folder, if it's on the disk of a file that's being looked for.
   It gets there even through other disks or the selection, if /proc lists the mount.
-- An entry that can't be examined makes totals incomplete, as an unreadable folder does. One that
-  was removed after its folder was listed is simply left out.
+- An entry that can't be examined is named on standard error, gets no row, and makes totals
+  incomplete. That includes a listed folder that's gone when the walk reaches it, even if something
+  else has taken its name. Anything else that vanishes is left out quietly, unless the disk lists no
+  kinds and it went before the walk could tell that it wasn't a folder.
+- In a tree over 64 levels deep, a folder that's moved while the walk is far below it may be given up
+  on halfway. It's named and marked.
 - A file that changes between two of its links, or is met more often than it has links, counts as
   shared, and makes the totals that include both meetings incomplete.
 - The walk waits up to 25 ms at a file with several links that has only just changed, or a second on

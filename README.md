@@ -45,7 +45,12 @@ argument, and 3 if output was lost. A closed pipe, as with `| head`, ends it qui
 - Space that's held by something other than a hard link: a snapshot, a reflink, or a program that
   has the file open. It counts as freed, though it won't come back until that lets go.
 - One instant of a tree that's changing. It notices a file that changes between two of its links,
-  but not every change. What's renamed just before the walk gets to it may be missed.
+  and a listed folder that's gone when the walk reaches it. These changes can go unnoticed:
+  - A file is renamed, moved or removed after its folder was listed. That link is left out.
+  - A file or a folder is made in, or moved into, a folder that's already been listed. If it came
+    from one that hadn't been listed yet, the walk never hears of it.
+  - A file or a folder is renamed or replaced just as the folder that it's in is being listed.
+  - Anything changes after the walk has passed it.
 - Bind-mounted files, if there's no /proc.
 - Anything by a relative path, from a working folder whose own path is over 4,096 bytes.
 
@@ -93,6 +98,7 @@ printing, warnings and exit codes. The tests:
 - fail each call of a survey, of a selection's walk and of the search in turn
 - move or add a link, or move a folder, before each of a command's file operations in turn
 - change a file's links during a walk, even within one tick of the disk's clock
+- rename, remove and replace folders during a walk, and expect each subfolder or a mark
 - try every layout of three nested mounts
 - delete random selections from a real disk to see what survives, and write to a full device
 

@@ -120,12 +120,12 @@ test "a forecast matches the model" (world: World, chosen: List<Place>) {
 
 // Runs `command`, and has the next run's listings give the chosen entries again at their ends.
 fn repeat_in_listings(chosen: [u8], command: fn() fails io.Error) {
-  calls_before = FileInfo.read_folder.calls.size
+  calls_before = FileInfo.read_names.calls.size
   command()
-  for call in copy FileInfo.read_folder.calls[calls_before..] {
+  for call in copy FileInfo.read_names.calls[calls_before..] {
     :ok(entries) = call.result else panic("an open folder can be listed")
     repeated = chosen.filter_map(number => entries.get(number % 8))
-    FileInfo.read_folder.answer_next(:ok(entries + repeated))
+    FileInfo.read_names.answer_next(:ok(entries + repeated))
   }
 }
 

@@ -82,7 +82,8 @@ test "a link that's renamed within one tick of the disk's clock isn't taken for 
 test "a name that's listed twice isn't taken for the file's other link" {
   make_file(1024, ["a/f", "outside/f"])
   entry = Entry { name: copy "f".bytes, kind: :file }
-  FileInfo.read_folder.answer_next(:ok([entry, entry]))
+  FileInfo.read_names.answer_next(:ok([entry, entry]))
+  FileInfo.read_names.answer_next(:ok([]))
   expect forecast(["a"], []).totals == Totals { private: folder, shared: 1024 }
 }
 
@@ -215,4 +216,22 @@ test "a folder that the search meets twice is searched once, whichever name is t
   })
 
   expect met == ["t/a/f"] and walker.problems.is_empty() and walker.mounts_left_out().is_empty()
+}
+
+test "a folder that vanishes ahead of the search matters only if a link is missing" {
+  make_file(512, ["old/f", "new/f"])
+  io.make_folders("t")
+  searched: List<Path> = each(["t"], ["t", "new"])
+  for entry in [
+    Entry { name: copy "f".bytes, kind: :file },
+    Entry { name: copy "z".bytes, kind: :folder },
+  ] {
+    FileInfo.read_names.answer_next(:ok([entry]))
+    FileInfo.read_names.answer_next(:ok([]))
+  }
+
+  result = forecast(["old"], searched)
+  expect result.totals == Totals { private: folder, shared: 512 } and result.problems.is_empty()
+  expect result.search_problems
+    == if searched.size == 1 { [Problem { path: "t/z", reason: :missing }] } else { [] }
 }

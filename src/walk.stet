@@ -1,11 +1,11 @@
 // Walks folders on the disk, and reports each link in them once, even if the folders overlap.
 // Symbolic links aren't followed, and mount points are left out.
 import file_details
-import file_trees
 import io
 import system { FileTime, FsError }
 import tasks
 import unix { Metadata }
+import ./descent { Descent, Entry, id_of }
 import ./mounts { MountTable }
 import ./tally { ByteCount, FileId, Link, Status, Tally }
 import ./trail { Trail }
@@ -47,10 +47,7 @@ pub type Walker {
   tops: Set<FileId> = Set(),
   walk_number: Int = 0,
   visited: Map<FileId, Int> = Map(),  // the number of the walk that entered each folder
-  open_folders: List<OpenFolder> = [],
 }
-
-type OpenFolder { path: Frozen<Trail>, last_found: Text = "" }
 
 pub fn Walker.new() -> Walker { Walker { mounts: MountTable.read() } }
 
@@ -80,15 +77,15 @@ pub fn Walker.wanted_disks_below(edit self, top: Path) -> List<Path> {
       continue
     }
 
-    if found is some(metadata) and @is_wanted(metadata) { disks.push(path) }
+    if found is some(metadata) and metadata.kind is :folder and @is_wanted(id_of(metadata)) {
+      disks.push(path)
+    }
   }
 
   disks
 }
 
-fn Walker.is_wanted(self, metadata: Metadata) -> Bool {
-  metadata.kind is :folder and @wanted_devices.has(metadata.device)
-}
+fn Walker.is_wanted(self, folder: FileId) -> Bool { @wanted_devices.has(folder.device) }
 
 // Returns the problems so far, and forgets them.
 pub fn Walker.take_problems(edit self) -> List<Problem> { replace(edit @problems, []) }
@@ -106,17 +103,15 @@ pub fn Walker.walk<E>(edit self, top: Path, visit: fn(Step) fails E) {
   own_blocks = link_of(metadata) else fail io.error(top, :too_large)
   @tops.add(own_blocks.file)
   @walk_number += 1
-  @open_folders.clear()  // `visit` may have ended the last walk by failing.
   @enter(trail, own_blocks, visit)
-  match opened {
-    :open(folder) => @walk_below(folder, metadata.device, visit) catch io.Error(e) {
-      @leave_until(1, visit)
+  match take opened {
+    :open(folder) => @walk_below(folder, trail, own_blocks.file, visit) catch io.Error(e) {
       @report(trail, e.reason, visit)
     }
     :unreadable(reason) => @report(trail, reason, visit)
   }
 
-  @leave_until(0, visit)
+  visit(:leave)
 }
 
 type Opened = open(io.Folder) | unreadable(FsError)
@@ -132,87 +127,131 @@ fn open_top(top: Path) -> (Metadata, Opened) {
   (metadata, :open(folder))
 }
 
-fn Walker.walk_below<E>(edit self, top: io.Folder, device: Int, visit: fn(Step) fails E) {
-  bounds = Bounds.new(device, @mounts.points_below(top))
-
-  file_trees.walk_in(top, entry => {
-    // The library has no :leaving for a folder that fails, so depths say when a folder is done.
-    if entry.event is :leaving(_) { return :enter }
-
-    edit folder = @open_folders[entry.depth - 1]
-    path = Trail.inside(folder.path, system.decode_file_name(entry.name))
-
-    // A listing may repeat a name that was replaced meanwhile. Names come in order.
-    if entry.event is :found(_) {
-      if path.name == folder.last_found { return :skip }
-      folder.last_found = path.name
+// Fails only if the top can't be listed, or its mounts can't be told.
+fn Walker.walk_below<E>(
+  edit self,
+  take top: io.Folder,
+  top_path: Trail,
+  top_id: FileId,
+  visit: fn(Step) fails E,
+) {
+  bounds = Bounds.new(top_id.device, @mounts.points_below(top))
+  var descent = Descent.new(top, top_path, top_id)
+  loop {
+    next = descent.next_entry() catch e {
+      @report(descent.path(), e.reason, visit)
+      none
     }
 
-    // A folder that fails after it was entered stays open, so that it's the one that's marked.
-    is_open = entry.event is :failed(_) and @open_folders.get(entry.depth)?.path.name == path.name
-    @leave_until(if is_open { entry.depth + 1 } else { entry.depth }, visit)
-    @examine(entry, path, bounds, visit) catch io.Error(e) {
-      if bounds.is_in_table(entry.relative_path) and not is_open {
+    Entry { name, listed } = next else {
+      if not descent.go_up() { return }
+      visit(:leave)
+      continue
+    }
+
+    path = Trail.inside(descent.path(), system.decode_file_name(name))
+    match listed {
+      :folder(id) => @examine_folder(edit descent, path, id, bounds, visit)
+      :other => @examine_file(descent, path, bounds, visit)
+      :lost(reason) => fail failure_at(path, reason)
+    } catch io.Error(e) {
+      if bounds.is_in_table(descent.relative_path) {
         @mount_points.push((none, path.text()))
       } else {
         @report(path, e.reason, visit)
       }
-
-      :skip
     }
-  })
+  }
 }
 
-fn Walker.examine<E>(
+fn Walker.examine_file<E>(
   edit self,
-  entry: file_trees.WalkEntry,
+  descent: Descent,
   path: Trail,
   bounds: Bounds,
   visit: fn(Step) fails E,
-) -> file_trees.WalkAction {
-  if entry.event is :failed(reason) { fail file_trees.error_at(entry, reason) }
+) {
+  // A file that was removed since the listing holds no space.
+  metadata = settled_metadata_of(descent, path.name) else return
+  if metadata.kind is :folder { fail failure_at(path, :changed) }
 
-  // An entry that was removed since the listing holds no space.
-  metadata = settled_metadata_of(entry) else return :skip
-  is_folder = metadata.kind is :folder
-  if is_folder != (entry.event is :found(:folder)) { fail file_trees.error_at(entry, :changed) }
-
-  if bounds.is_mount_point(entry.relative_path, metadata) and not @is_wanted(metadata) {
+  // Its device says nothing, since an overlay gives each file that of the layer it's in.
+  if bounds.is_in_table(descent.relative_path) {
     @mount_points.push((id_of(metadata), path.text()))
-    return :skip
+    return
   }
 
-  link = link_of(metadata) else fail file_trees.error_at(entry, :too_large)
-  if not is_folder {
-    visit(:file(path, link))
-    return :skip
+  link = link_of(metadata) else fail failure_at(path, :too_large)
+  visit(:file(path, link))
+}
+
+// Enters the folder that was listed as `id`. Fails if that has gone, since it may have been renamed
+// with all that's in it.
+fn Walker.examine_folder<E>(
+  edit self,
+  edit descent: Descent,
+  path: Trail,
+  id: FileId,
+  bounds: Bounds,
+  visit: fn(Step) fails E,
+) {
+  is_mount_point = bounds.is_in_table(descent.relative_path) or id.device != bounds.device
+  if is_mount_point and not @is_wanted(id) {
+    @mount_points.push((id, path.text()))
+    return
   }
 
-  if @visited.get(link.file) is some(earlier_walk) {
+  if @visited.get(id) is some(earlier_walk) {
     // One walk meets a folder twice if it was moved meanwhile, or by a bind mount of a wanted disk.
     // A search has seen its links either way.
-    if earlier_walk == @walk_number and not @is_wanted(metadata) {
-      fail file_trees.error_at(entry, :changed)
-    }
-
-    return :skip
+    if earlier_walk == @walk_number and not @is_wanted(id) { fail failure_at(path, :changed) }
+    return
   }
 
-  @enter(path, link, visit)
-  :enter
+  (metadata, opened) = open_subfolder(edit descent, path, id)
+  own_blocks = link_of(metadata) else fail failure_at(path, :too_large)
+  @enter(path, own_blocks, visit)
+  match take opened {
+    :open(folder) => descent.go_down(folder, path, id) catch e { @pass_by(path, e.reason, visit) }
+    :unreadable(reason) => @pass_by(path, reason, visit)
+  }
 }
+
+// Leaves a folder that was just entered, with nothing in it seen.
+fn Walker.pass_by<E>(edit self, path: Trail, reason: FsError, visit: fn(Step) fails E) {
+  @report(path, reason, visit)
+  visit(:leave)
+}
+
+fn open_subfolder(edit descent: Descent, path: Trail, id: FileId) -> (Metadata, Opened) {
+  claim if succeeds { id_of(result.0) == id }
+
+  (folder, metadata) = descent.open(path.name, id) catch e {
+    if e.reason is :missing { fail e }
+
+    // One that can't be opened has its own blocks, if it's still there.
+    named = descent.metadata_of(path.name) else fail failure_at(path, :missing)
+    if id_of(named) != id { fail failure_at(path, :changed) }
+    return (named, :unreadable(e.reason))
+  }
+
+  (metadata, :open(folder))
+}
+
+// Only the reason is shown, with the whole path.
+fn failure_at(path: Trail, reason: FsError) -> io.Error { io.Error { path: path.name, reason } }
 
 // A link that's renamed and met again is noticed by its file's time of change. But a second change
 // in the same tick leaves that time alone. So this waits out the tick, and sees that the link is
 // still here. It returns the first metadata, which then differs from any later if the file changed.
-fn settled_metadata_of(entry: file_trees.WalkEntry) -> Metadata? {
+fn settled_metadata_of(descent: Descent, name: Str) -> Metadata? {
   asked_at = Clock.now()
-  metadata = try file_trees.metadata_of(entry)
+  metadata = try descent.metadata_of(name)
   if metadata.kind is :folder or metadata.links <= 1 { return metadata }
 
   wait = wait_to_settle(metadata.changed, asked_at) else return metadata
   _ = tasks.sleep(wait)
-  if id_of(try file_trees.metadata_of(entry)) == id_of(metadata) { metadata } else { none }
+  if id_of(try descent.metadata_of(name)) == id_of(metadata) { metadata } else { none }
 }
 
 // Returns none if the tick of `changed` is over. So it does for a time far ahead, which is by some
@@ -235,16 +274,7 @@ fn Walker.enter<E>(edit self, path: Trail, own_blocks: Link, visit: fn(Step) fai
   }
 
   @visited[own_blocks.file] = @walk_number
-  @open_folders.push(OpenFolder { path: Frozen.of(path) })
   visit(:enter(path, own_blocks))
-}
-
-// Leaves folders until just `open_count` are open.
-fn Walker.leave_until<E>(edit self, open_count: Size, visit: fn(Step) fails E) {
-  while @open_folders.size > open_count {
-    _ = @open_folders.pop()
-    visit(:leave)
-  }
 }
 
 fn Walker.report<E>(edit self, path: Trail, reason: FsError, visit: fn(Step) fails E) {
@@ -264,13 +294,6 @@ fn Bounds.new(device: Int, take mount_points: Set<List<u8>>) -> Bounds {
 fn Bounds.is_in_table(self, relative_path: [u8]) -> Bool {
   relative_path.size <= @longest_point and @mount_points.has(relative_path)
 }
-
-// Only a folder's device counts, since an overlay gives each file that of the layer it's in.
-fn Bounds.is_mount_point(self, relative_path: [u8], metadata: Metadata) -> Bool {
-  @is_in_table(relative_path) or (metadata.kind is :folder and metadata.device != @device)
-}
-
-fn id_of(metadata: Metadata) -> FileId { FileId { device: metadata.device, inode: metadata.inode } }
 
 // Returns none if the file system reports an impossible number of blocks.
 fn link_of(metadata: Metadata) -> Link? {

@@ -1,5 +1,4 @@
 import system { FakeDisk }
-import tasks
 import unix { FileIdentity }
 import ./disks { at, make_file }
 
@@ -93,6 +92,54 @@ test "a file that's removed after the listing is left out, and one that became a
   expect steps == "t( t/a=512x1 ? )"
 }
 
+test "a listed folder that has gone is named and isn't entered, whatever has taken its name" {
+  for name in ["t/a", "t/b/f", "t/c"] { make_file(1, [name]) }
+  (newcomer, reason) = each(("other", FsError.missing), ("t/b", :changed), ("t/b/f", :changed))
+  var walker = Walker.new(), steps = List<Text>()
+  walker.walk("t", step => {
+    steps.push(describe(step))
+    if steps.size == 2 {
+      io.rename("t/b", "elsewhere")
+      make_file(1, [newcomer])
+    }
+  })
+
+  expect steps.join(" ") == "t( t/a=512x1 ? t/c=512x1 )"
+  expect walker.problems == [Problem { path: "t/b", reason }]
+}
+
+// Makes this the next listing, though the disk may have changed since.
+fn list_next(entries: [(Str, system.FileKind)]) {
+  listing = entries.map(((name, kind)) => unix.Entry { name: copy name.bytes, kind })
+  FileInfo.read_names.answer_next(:ok(listing))
+  FileInfo.read_names.answer_next(:ok([]))
+}
+
+test "a folder that a file has replaced is marked, even if both were listed" {
+  make_file(1, ["t/a"])
+  list_next(each([("a", :folder)], [("a", :file), ("a", :folder)], [("a", :folder), ("a", :file)]))
+  var walker = Walker.new()
+  expect walker.steps("t") == "t( ? )"
+}
+
+test "where a disk lists no kinds, an entry that goes before its kind is known may be a folder" {
+  for name in ["t/a", "t/b", "t/c/f", "t/d/f"] { make_file(1, [name]) }
+  list_next(["a", "b", "c", "d", "gone"].map(name => (name, system.FileKind.unknown)))
+  steps = steps_with_change("t/a", () => {
+    io.remove("t/b")
+    io.remove_tree("t/d")
+  })
+
+  expect steps == "t( t/a=512x1 t/c( t/c/f=512x1 ) ? ? )"
+}
+
+test "an empty folder that can be listed but not searched is fully read" {
+  io.make_folders("t/listed")
+  file_details.chmod("t/listed", 0o400)
+  var walker = Walker.new()
+  expect walker.steps("t") == "t( t/listed( ) )"
+}
+
 test "another disk is left out, unless it has a walk of its own or is wanted" {
   make_file(1, ["t/disk/f"])
   Fs.mount("t/disk")
@@ -153,14 +200,14 @@ test "a folder isn't walked if its mounts can't be told" {
   expect Walker.new() fails io.Error { reason: :invalid, .. }
 }
 
-// The library closes the upper folders of a deep tree, and gives up on one that has changed when it
-// comes back to it.
+// The walk closes the upper folders of a deep tree, and gives up on one that has gone when it comes
+// back to it.
 test "a folder that's given up on halfway is the one that's marked" {
   bottom = "t/a/{"d/".repeat(100)}f"
   for name in [bottom[..], "t/a/z", "t/b/f"] { make_file(1, [name]) }
   steps = steps_with_change(bottom, () => {
-    _ = tasks.sleep(1s)
-    io.save("t/a/new", "")
+    io.rename("t/a", "elsewhere")
+    if each(false, true) { make_file(1, ["t/a/z"]) }
   })
 
   expect steps.ends_with("{bottom}=512x1 {") ".repeat(100)}? ) t/b( t/b/f=512x1 ) )")
@@ -177,6 +224,17 @@ test "whichever call fails in a deep tree, the walk has every step or says that 
     steps = walker.steps("t") catch _ { continue }
     expect (steps == whole or steps.contains("?")) and steps.count("(") == steps.count(")")
   }
+}
+
+test "a deep walk keeps few folders open, and finds each of the others again" {
+  for depth in 0..200 by 5 { make_file(1, ["t/{"d/".repeat(depth)}f"]) }
+  var walker = Walker.new(), files = 0
+  walker.walk("t", step => {
+    if step is :file(_, _) { files += 1 }
+    expect Fs.open_count() <= 70
+  })
+
+  expect files == 40 and walker.problems.is_empty()
 }
 
 test "a walk waits only until the tick of a file's last change is over" {

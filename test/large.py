@@ -46,6 +46,7 @@ try:
     rows = lines(PROGRAM, "survey", "-b", "deep")
     assert len(rows) == 2 + DEPTH and rows[1].split()[:2] == [str(du("deep")), "0"]
     assert rows[-1].split()[1] == str(du("deep/data"))
+    assert lines("sh", "-c", 'ulimit -n 20 && exec "$PROGRAM" survey -b deep') == rows
     report = lines(PROGRAM, "free", "-b", "deep/level", "--search", "deep")
     assert report[0] == f"Would be freed: {du('deep/level') - du('deep/data')}"
     assert report[-1].split() == ["kept", "by", "deep/data"]
