@@ -34,6 +34,9 @@ pub type Descent {
   levels: List<Level> where it.size > 0,
   pub readonly relative_path: List<u8> = [],  // of the latest entry, from the top
 }
+  // No folder that's too deep is ever the current one, so nothing in it is examined.
+  claim @levels.size - 1 <= 4096
+  claim every level in @levels { level.path_size <= 32_768 }
 
 pub fn Descent.new(take top: io.Folder, take path: Trail, id: FileId) -> Descent {
   entries = list(top)

@@ -1,0 +1,94 @@
+// Draws chains of folders that end on either side of the walk's limit, which is 4,096 levels and
+// 32,768 bytes of path.
+import io
+import system { FakeDisk }
+import ./disks { make_file }
+import ./removal
+import ./report { problem_text }
+import ./survey
+import ./tally { Totals }
+
+with Fs, Disk, FileInfo, FileControl = FakeDisk.new()
+
+type NameSize = Int where 1 <= it <= 255
+
+// What counts is a name's bytes on the disk, and not its characters or how they're shown.
+type Name = plain(NameSize) | accented(NameSize) | not_utf8(NameSize)
+
+fn Name.bytes(self) -> List<u8> {
+  match self {
+    :plain(size) => List.filled(size, u8('n'))
+    :accented(size) => concat(["é".repeat(size / 2), "n".repeat(size % 2)])
+    :not_utf8(size) => List.filled(size, u8(0xff))
+  }
+}
+
+// Makes the chain below t, with a file of 512 bytes in each folder.
+fn make_chain(names: [Name]) {
+  make_file(1, ["t/z"])
+  var folder = io.Folder.open_to_edit("t")
+  for name in names {
+    text = system.decode_file_name(name.bytes())
+    folder.make_folders(text, durable: false)
+    folder = folder.subfolder(text)
+    folder.save("z", "x", durable: false)
+  }
+}
+
+// Returns the level of the first folder that's too deep.
+fn first_too_deep(names: [Name]) -> Int? {
+  var path = List<u8>()
+  for index, name in names {
+    path = if index == 0 { name.bytes() } else { concat([path, "/", name.bytes()]) }
+    if index + 1 > 4096 or path.size > 32_768 { return index + 1 }
+  }
+
+  none
+}
+
+fn expected_totals(names: [Name], level: Int) -> Totals {
+  cut = first_too_deep(names) else return Totals { private: (names.size + 1 - level) * 4608 }
+  Totals { private: (cut - level) * 4608 + 4096, is_complete: false }
+}
+
+// These take 32,511 bytes, so there's room for one more.
+fn long_names() -> List<Name> { List.filled(127, Name.plain(255)) }
+
+test "every folder counts up to the first that's too deep, and nothing in that does" (
+  last_names: List<Name>,
+  is_spelled_longer: Bool,
+) {
+  names = long_names() + last_names
+  make_chain(names)
+  top: Path = if is_spelled_longer { "./t" } else { "t" }
+  found = survey.survey(top)
+  cut = first_too_deep(names)
+  expect found.rows.map(row => row.totals)
+    == List.filled_by((cut else names.size) + 1, level => expected_totals(names, level))
+  expect found.problems.map(problem => problem.path)
+    == if cut is some(level) { [found.rows[level].path] } else { [] }
+  expect found.problems.all(problem => problem_text(problem).ends_with("too deep"))
+  expect removal.forecast([top], []).totals == expected_totals(names, 0)
+}
+
+test "a path of exactly 32,768 bytes is within the limit, and one more isn't" {
+  (size, is_complete) = each((254, true), (255, false))
+  last: Name = each(:plain(size), :accented(size), :not_utf8(size))
+  make_chain(long_names() + [Name.plain(1), last])
+  expect survey.survey("t", 0).rows[0].totals.is_complete == is_complete
+}
+
+// Returns how many times a survey of t examined or listed something.
+fn survey_cost() -> Int {
+  before = FileInfo.stat.calls.size + FileInfo.read_names.calls.size
+  _ = survey.survey("t", 0)
+  FileInfo.stat.calls.size + FileInfo.read_names.calls.size - before
+}
+
+test "what lies past the limit costs nothing" (beyond: List<Name>) {
+  names = long_names() + [Name.plain(255), Name.plain(1)]
+  make_chain(names)
+  just_past = survey_cost()
+  make_chain(names + beyond)
+  expect survey_cost() == just_past
+}
