@@ -15,6 +15,7 @@ None.
    package.stet has it.
 7. No total passes for complete if it leaves out a subfolder that the walk listed, unless that's a
    mount.
+8. However far a chain of folders goes past the walk's limit, it costs no more time or memory.
 
 ## Other rules
 - A folder's own blocks are private to it. Symbolic links, pipes and devices count as files.
@@ -32,6 +33,9 @@ None.
   kinds and it went before the walk could tell that it wasn't a folder.
 - In a tree over 64 levels deep, a folder that's moved while the walk is far below it may be given up
   on halfway. It's named and marked.
+- A mount point that's too deep is left out like any other, with no mark.
+- Where the folders that I name overlap, depth counts from the first whose walk gets there. So to
+  reach further down, name the deeper one first.
 - A file that changes between two of its links, or is met more often than it has links, counts as
   shared, and makes the totals that include both meetings incomplete.
 - The walk waits up to 25 ms at a file with several links that has only just changed, or a second on

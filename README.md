@@ -41,6 +41,11 @@ Both commands take `--bytes`, for exact sizes. A total that includes an unreadab
 during the search or the search couldn't read somewhere that a missing link may be, 2 for a wrong
 argument, and 3 if output was lost. A closed pipe, as with `| head`, ends it quietly with 141.
 
+A folder is too deep if it's more than 4,096 levels below the folder where the walk began, or if its
+path from there is over 32,768 bytes. It's treated as unreadable, even if it's empty: its own blocks
+count, nothing in it is looked at, and standard error names it. The limit is only on folders, so
+every file in a folder that's within it counts.
+
 ## What it can't see
 - Space that's held by something other than a hard link: a snapshot, a reflink, or a program that
   has the file open. It counts as freed, though it won't come back until that lets go.
@@ -100,6 +105,7 @@ printing, warnings and exit codes. The tests:
 - change a file's links during a walk, even within one tick of the disk's clock
 - rename, remove and replace folders during a walk, and expect each subfolder or a mark
 - try every layout of three nested mounts
+- try chains of folders that end on either side of the limit, and far past it
 - delete random selections from a real disk to see what survives, and write to a full device
 
 Bind mounts are tested only against a made-up mount table. A coarse clock and a repeated name are

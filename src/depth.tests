@@ -92,3 +92,12 @@ test "what lies past the limit costs nothing" (beyond: List<Name>) {
   make_chain(names + beyond)
   expect survey_cost() == just_past
 }
+
+test "a mount point that's too deep is left out like any other" {
+  names = long_names() + [Name.plain(255), Name.plain(1)]
+  make_chain(names)
+  point = "t/{names.map(name => system.decode_file_name(name.bytes())).join("/")}"
+  Fs.write_file("/proc/self/mountinfo", "2 1 8:1 /x /here/{point} rw\n")
+  found = survey.survey("t", 0)
+  expect found.rows[0].totals.is_complete and found.mounts_left_out == [point]
+}

@@ -9,6 +9,10 @@ import unix { FileInfo, Metadata }
 import ./tally { FileId }
 import ./trail { Trail }
 
+// Each level costs more than the last, since the runtime checks whole paths against package.stet.
+const max_levels = 4096
+const max_path_bytes = 32_768
+
 // A tree can be deeper than the number of files that a process may have open. So only the nearest
 // folders stay open, and a few above them from which to find the others again.
 const nearest_kept = 64
@@ -76,8 +80,15 @@ pub fn Descent.open(edit self, name: Str, id: FileId) -> (io.Folder, Metadata) {
   @open_in(@depth(), name, id)
 }
 
+// Whether the latest entry, if it's a folder, is past the limit.
+pub fn Descent.is_too_deep(self) -> Bool {
+  @depth() + 1 > max_levels or @relative_path.size > max_path_bytes
+}
+
 // Lists the latest entry, which is open as `folder`, and makes it the current folder.
 pub fn Descent.go_down(edit self, take folder: io.Folder, take path: Trail, id: FileId) {
+  proved require not @is_too_deep()
+
   entries = list(folder)
   path_size = @relative_path.size
   @levels.push(Level { path: Frozen.of(path), path_size, id, handle: folder, entries })

@@ -59,7 +59,7 @@ test "a mount point that can't be examined is reported once, if a link may be th
   make_file(512, ["old/f", "elsewhere/f"])
   Fs.denied = [last]
   expect removal.forecast(["old"], ["a"]).search_problems
-    == [Problem { path: last, reason: :denied }]
+    == [Problem { path: last, reason: :failed(:denied) }]
 }
 
 test "a wanted disk that can't be listed is reported, wherever it's mounted" {
@@ -67,5 +67,5 @@ test "a wanted disk that can't be listed is reported, wherever it's mounted" {
   make_file(512, ["a/b/c/old/f", "a/b/c/new/f"])
   file_details.chmod("a/b/c", 0o100)
   expect removal.forecast(["a/b/c/old"], ["."]).search_problems
-    == [Problem { path: "./a/b/c", reason: :denied }]
+    == [Problem { path: "./a/b/c", reason: :failed(:denied) }]
 }

@@ -30,6 +30,13 @@ fn make_pair(second_link: Str) {
   _ = tasks.sleep(1s)
 }
 
+// Both are well within the walk's limit.
+fn make_deep_trees() {
+  make_file(4096, ["long/{"{"n".repeat(200)}/".repeat(12)}f"])
+  make_file(4096, ["t/{"d/".repeat(200)}f"])
+  make_file(4096, ["t/a/f"])
+}
+
 // Changes to the machine's disk, which run on it as programs.
 type Setup =
   | make_backups
@@ -43,6 +50,8 @@ type Setup =
   | make_folder_and_link
   | rename_last_folder
   | remove_last_link
+  | make_deep_trees
+  | remove_first_folder
 
 fn run_setup(program: Str) -> u8 {
   setup = Setup.from_name(program) else return 127
@@ -58,6 +67,8 @@ fn run_setup(program: Str) -> u8 {
     :make_folder_and_link => make_pair("t/z")
     :rename_last_folder => io.rename("t/z", "t/y")
     :remove_last_link => io.remove("t/z")
+    :make_deep_trees => make_deep_trees()
+    :remove_first_folder => io.remove_tree("t/a")
   } catch _ {
     return 1
   }
@@ -346,5 +357,27 @@ test "a link that's removed before the walk reaches it is left out quietly" with
 
     // In one, the walk met t/a/f while the file still had its other link.
     expect results.any(result => result.stdout.contains(" 8192        4096       12288  t\n"))
+  })
+}
+
+test "a deep tree that's within the limit is counted in full" with scenarios {
+  with_empty_disk(() => {
+    set_up(:make_deep_trees)
+    heading = "   PRIVATE      SHARED       TOTAL  FOLDER\n"
+    expect run_command("survey --bytes --depth 0 long")
+      == CommandResult { stdout: heading + "     57344           0       57344  long\n" }
+
+    rows = [
+      "    835584           0      835584  t\n",
+      "    823296           0      823296  t/d\n",
+      "      8192           0        8192  t/a\n",
+    ]
+    expect run_command("survey --bytes --depth 1 t")
+      == CommandResult { stdout: heading + rows.join("") }
+    expect run_command("free t/a t/gone") == refusal("t/gone: no such file or folder")
+
+    set_up(:remove_first_folder)
+    expect run_command("free --bytes t")
+      == CommandResult { stdout: "Would be freed: 827392\nWould be kept:  0\n" }
   })
 }

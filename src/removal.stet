@@ -226,7 +226,7 @@ fn Search.look_in(edit self, edit walker: Walker, tops: [Path], selected: Tally)
     }) catch failure {
       match failure {
         AllFound(_) => return
-        io.Error(e) => @problems.push(Problem { path: top.display(), reason: e.reason })
+        io.Error(e) => @problems.push(Problem { path: top.display(), reason: :failed(e.reason) })
       }
     }
   }

@@ -33,7 +33,7 @@ test "an unreadable folder makes the total incomplete, and its links don't count
   file_details.chmod("a/closed", 0)
   result = forecast(["a"], [])
   expect result.totals == Totals { private: 2 * folder, shared: 1024, is_complete: false }
-  expect result.problems == [Problem { path: "a/closed", reason: :denied }]
+  expect result.problems == [Problem { path: "a/closed", reason: :failed(:denied) }]
 }
 
 test "only real folders can be selected" {
@@ -122,8 +122,10 @@ test "what the search can't read matters only if a link is missing, and never to
 
   result = forecast(["t/older"], ["t", "gone"])
   expect result.totals == Totals { private: folder, shared: 512 } and result.problems.is_empty()
-  expect result.search_problems
-    == [Problem { path: "t/closed", reason: :denied }, Problem { path: "gone", reason: :missing }]
+  expect result.search_problems == [
+    Problem { path: "t/closed", reason: :failed(:denied) },
+    Problem { path: "gone", reason: :failed(:missing) },
+  ]
 }
 
 test "the search stops at the last link" {
@@ -233,5 +235,5 @@ test "a folder that vanishes ahead of the search matters only if a link is missi
   result = forecast(["old"], searched)
   expect result.totals == Totals { private: folder, shared: 512 } and result.problems.is_empty()
   expect result.search_problems
-    == if searched.size == 1 { [Problem { path: "t/z", reason: :missing }] } else { [] }
+    == if searched.size == 1 { [Problem { path: "t/z", reason: :failed(:missing) }] } else { [] }
 }

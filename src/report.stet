@@ -30,7 +30,12 @@ pub fn path_text(path: Str) -> Text {
 }
 
 pub fn problem_text(problem: Problem) -> Text {
-  "can't read {path_text(problem.path)}: {problem.reason}"
+  reason: Text = match problem.reason {
+    :failed(failure) => "{failure}"
+    :too_deep => "it's too deep"
+  }
+
+  "can't read {path_text(problem.path)}: {reason}"
 }
 
 // The mark has a column before the path, where no folder's name can imitate it or push it out of

@@ -37,7 +37,8 @@ pub spec fn is_tally_of(tally: Tally, steps: [Step]) -> Bool {
   tally.links == links_in(steps) and tally.is_all_read == is_all_read(steps)
 }
 
-pub data Problem { path: Text, reason: FsError }
+pub type Reason = failed(FsError) | too_deep
+pub data Problem { path: Text, reason: Reason }
 
 pub type Walker {
   pub readonly problems: List<Problem> = [],
@@ -65,7 +66,7 @@ pub fn Walker.mounts_left_out(self) -> List<Text> {
 // problem.
 pub fn Walker.wanted_disks_below(edit self, top: Path) -> List<Path> {
   points = @mounts.points_below(io.Folder.open_to_read(top)) catch e {
-    @problems.push(Problem { path: top.display(), reason: e.reason })
+    @problems.push(Problem { path: top.display(), reason: :failed(e.reason) })
     return []
   }
 
@@ -73,7 +74,7 @@ pub fn Walker.wanted_disks_below(edit self, top: Path) -> List<Path> {
   for point in points {
     path = top.inside(system.decode_file_name(point)) else continue  // It's mounted on / itself.
     found = file_details.metadata(path, follow: false) catch e {
-      @problems.push(Problem { path: path.display(), reason: e.reason })
+      @problems.push(Problem { path: path.display(), reason: :failed(e.reason) })
       continue
     }
 
@@ -106,9 +107,9 @@ pub fn Walker.walk<E>(edit self, top: Path, visit: fn(Step) fails E) {
   @enter(trail, own_blocks, visit)
   match take opened {
     :open(folder) => @walk_below(folder, trail, own_blocks.file, visit) catch io.Error(e) {
-      @report(trail, e.reason, visit)
+      @report(trail, :failed(e.reason), visit)
     }
-    :unreadable(reason) => @report(trail, reason, visit)
+    :unreadable(reason) => @report(trail, :failed(reason), visit)
   }
 
   visit(:leave)
@@ -139,7 +140,7 @@ fn Walker.walk_below<E>(
   var descent = Descent.new(top, top_path, top_id)
   loop {
     next = descent.next_entry() catch e {
-      @report(descent.path(), e.reason, visit)
+      @report(descent.path(), :failed(e.reason), visit)
       none
     }
 
@@ -158,7 +159,7 @@ fn Walker.walk_below<E>(
       if bounds.is_in_table(descent.relative_path) {
         @mount_points.push((none, path.text()))
       } else {
-        @report(path, e.reason, visit)
+        @report(path, :failed(e.reason), visit)
       }
     }
   }
@@ -211,14 +212,18 @@ fn Walker.examine_folder<E>(
   (metadata, opened) = open_subfolder(edit descent, path, id)
   own_blocks = link_of(metadata) else fail failure_at(path, :too_large)
   @enter(path, own_blocks, visit)
+  if descent.is_too_deep() { return @pass_by(path, :too_deep, visit) }
+
   match take opened {
-    :open(folder) => descent.go_down(folder, path, id) catch e { @pass_by(path, e.reason, visit) }
-    :unreadable(reason) => @pass_by(path, reason, visit)
+    :open(folder) => descent.go_down(folder, path, id) catch e {
+      @pass_by(path, :failed(e.reason), visit)
+    }
+    :unreadable(reason) => @pass_by(path, :failed(reason), visit)
   }
 }
 
 // Leaves a folder that was just entered, with nothing in it seen.
-fn Walker.pass_by<E>(edit self, path: Trail, reason: FsError, visit: fn(Step) fails E) {
+fn Walker.pass_by<E>(edit self, path: Trail, reason: Reason, visit: fn(Step) fails E) {
   @report(path, reason, visit)
   visit(:leave)
 }
@@ -277,7 +282,7 @@ fn Walker.enter<E>(edit self, path: Trail, own_blocks: Link, visit: fn(Step) fai
   visit(:enter(path, own_blocks))
 }
 
-fn Walker.report<E>(edit self, path: Trail, reason: FsError, visit: fn(Step) fails E) {
+fn Walker.report<E>(edit self, path: Trail, reason: Reason, visit: fn(Step) fails E) {
   @problems.push(Problem { path: path.text(), reason })
   visit(:unreadable)
 }

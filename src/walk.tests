@@ -51,8 +51,10 @@ test "what can't be read belongs to the nearest folder, and the walk goes on" {
   file_details.chmod("t/listed", 0o400)
   var walker = Walker.new()
   expect walker.steps("t") == "t( t/closed( ? ) t/listed( ? ? ) t/open( t/open/f=512x1 ) )"
-  expect walker.problems
-    == ["t/closed", "t/listed/f", "t/listed/sub"].map(path => Problem { path, reason: :denied })
+  expect walker.problems == ["t/closed", "t/listed/f", "t/listed/sub"].map(path => Problem {
+    path,
+    reason: :failed(:denied),
+  })
 }
 
 test "a top folder that can't be read is a problem, and one that isn't there is a failure" {
@@ -105,7 +107,7 @@ test "a listed folder that has gone is named and isn't entered, whatever has tak
   })
 
   expect steps.join(" ") == "t( t/a=512x1 ? t/c=512x1 )"
-  expect walker.problems == [Problem { path: "t/b", reason }]
+  expect walker.problems == [Problem { path: "t/b", reason: :failed(reason) }]
 }
 
 // Makes this the next listing, though the disk may have changed since.
