@@ -52,6 +52,8 @@ type Setup =
   | remove_last_link
   | make_deep_trees
   | remove_first_folder
+  | remove_proc
+  | close_mount_table
 
 fn run_setup(program: Str) -> u8 {
   setup = Setup.from_name(program) else return 127
@@ -69,6 +71,8 @@ fn run_setup(program: Str) -> u8 {
     :remove_last_link => io.remove("t/z")
     :make_deep_trees => make_deep_trees()
     :remove_first_folder => io.remove_tree("t/a")
+    :remove_proc => io.remove_tree("/proc")
+    :close_mount_table => file_details.chmod("/proc/self/mountinfo", 0)
   } catch _ {
     return 1
   }
@@ -79,7 +83,10 @@ fn run_setup(program: Str) -> u8 {
 fn set_up(setup: Setup) { expect run_command("", program: setup.name).exit_code == 0 }
 
 fn with_empty_disk(scene: fn()) {
-  scenarios.run(main, autostart: false, other_programs: run_setup, scene)
+  scenarios.run(main, autostart: false, other_programs: run_setup, () => {
+    scenarios.write_file("/proc/self/mountinfo", "1 1 8:1 / / rw\n")
+    scene()
+  })
 }
 
 fn with_backups(scene: fn()) {
@@ -180,6 +187,20 @@ test "both commands say which mounts they left out" with scenarios {
     expect run_command("free -b backups")
       == CommandResult { stdout: "Would be freed: 169984\nWould be kept:  0\n", stderr }
     expect run_command("survey backups").stderr == stderr
+  })
+}
+
+test "without the mount table, both commands warn once, and answer as before" with scenarios {
+  with_backups(() => {
+    if each(false, true) { set_up(:close_tuesday) }
+    command = each("survey backups", "free backups/mon backups/wed -s backups -s .")
+    usual = run_command(command)
+    (setup, reason) =
+      each((Setup.remove_proc, "no such file or folder"), (:close_mount_table, "access is denied"))
+    set_up(setup)
+    warning = "wouldfree: can't read the mount table, /proc/self/mountinfo: {reason}. "
+      + "What's mounted inside the folders may be counted\n"
+    expect run_command(command) == CommandResult { ..usual, stderr: warning + usual.stderr }
   })
 }
 
