@@ -54,6 +54,9 @@ type Setup =
   | remove_first_folder
   | remove_proc
   | close_mount_table
+  | close_proc
+  | replace_proc_with_file
+  | damage_mount_table
 
 fn run_setup(program: Str) -> u8 {
   setup = Setup.from_name(program) else return 127
@@ -73,6 +76,12 @@ fn run_setup(program: Str) -> u8 {
     :remove_first_folder => io.remove_tree("t/a")
     :remove_proc => io.remove_tree("/proc")
     :close_mount_table => file_details.chmod("/proc/self/mountinfo", 0)
+    :close_proc => file_details.chmod("/proc", 0)
+    :replace_proc_with_file => {
+      io.remove_tree("/proc")
+      io.save("/proc", "")
+    }
+    :damage_mount_table => io.save("/proc/self/mountinfo", "2 1\n")
   } catch _ {
     return 1
   }
@@ -201,6 +210,20 @@ test "without the mount table, both commands warn once, and answer as before" wi
     warning = "wouldfree: can't read the mount table, /proc/self/mountinfo: {reason}. "
       + "What's mounted inside the folders may be counted\n"
     expect run_command(command) == CommandResult { ..usual, stderr: warning + usual.stderr }
+  })
+}
+
+test "whatever is wrong with the mount table, no mount is counted in silence" with scenarios {
+  with_backups(() => {
+    scenarios.write_file("/proc/self/mountinfo", "2 1 8:1 /x /here/backups/mon/log rw\n")
+    fault: Setup = each(
+      :remove_proc, :close_mount_table, :close_proc, :replace_proc_with_file, :damage_mount_table,
+    )
+
+    set_up(fault)
+    result = run_command(each("survey backups", "free backups"))
+    expect result.stderr.lines().size == 1 and result.stderr.contains("/proc/self/mountinfo")
+    expect result.exit_code == if fault is :damage_mount_table { 2 } else { 0 }
   })
 }
 
