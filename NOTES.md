@@ -23,8 +23,10 @@ None.
   be selected for `free`, since removing it would free nothing behind it.
 - A mount point inside a folder is left out of its totals, with a line on standard error, and
   doesn't make them incomplete, even if it can't be examined. That covers bind mounts of files, and
-  folders on another device, such as Btrfs subvolumes. To count one, name it too. Without /proc,
-  only a folder on another device shows.
+  folders on another device, such as Btrfs subvolumes. To count one, name it too.
+- If the mount table is missing or may not be read, only a folder on another device shows as a mount.
+  One line on standard error warns of that, and the output and exit code are as usual. If the table
+  is damaged, or fails in another way, the command is refused with exit code 2.
 - The search does go into a mounted folder, if it's on the disk of a file that's being looked for.
   It gets there even through other disks or the selection, if /proc lists the mount.
 - An entry that can't be examined is named on standard error, gets no row, and makes totals

@@ -56,7 +56,8 @@ every file in a folder that's within it counts.
     from one that hadn't been listed yet, the walk never hears of it.
   - A file or a folder is renamed or replaced just as the folder that it's in is being listed.
   - Anything changes after the walk has passed it.
-- Bind-mounted files, if there's no /proc.
+- Bind mounts, if the mount table in /proc is missing or may not be read. Both commands still run,
+  and warn on standard error that what's mounted inside the folders may be counted.
 - Anything by a relative path, from a working folder whose own path is over 4,096 bytes.
 
 On a million files with three links each, either command took 10 to 12 s, where `du` took 8 s. It

@@ -54,6 +54,12 @@ fn warn_of_mounts(paths: [Text]) {
   }
 }
 
+fn warn_of_mount_table(failure: io.Error?) {
+  e = failure else return
+  risk = "What's mounted inside the folders may be counted"
+  warn("can't read the mount table, {e.path}: {e.reason}. {risk}")
+}
+
 fn refuse(failure: io.Error) -> Outcome {
   warn("{report.path_text(failure.path)}: {failure.reason}")
   :bad_folder
@@ -71,6 +77,7 @@ fn print_report(is_complete: Bool, write: fn(fn([u8]) fails io.Error) fails io.E
 fn run_survey(options: SurveyOptions, units: Units) -> Outcome {
   top: Path = if options.folder is some(folder) { folder.path() } else { "." }
   found = survey.survey(top, options.depth) catch e { return refuse(e) }
+  warn_of_mount_table(found.mount_table_failure)
   warn_of(found.problems)
   warn_of_mounts(found.mounts_left_out)
   if found.changed_files > 0 {
@@ -90,6 +97,7 @@ fn run_free(options: FreeOptions, units: Units) -> Outcome {
 
   forecast = removal.forecast(selected, searched) catch e { return refuse(e) }
 
+  warn_of_mount_table(forecast.mount_table_failure)
   warn_of(forecast.problems)
   warn_of_mounts(forecast.mounts_left_out)
   for path in forecast.changed {

@@ -7,12 +7,19 @@ import unix { FileInfo }
 // `parent` is the id of the mount that this one is attached to.
 data Mount { id: Int, parent: Int, point: List<u8> }
 
-pub type MountTable { mounts: List<Mount> }
+pub type MountTable {
+  mounts: List<Mount>,
+  pub readonly failure: io.Error? = none,  // why it couldn't be read
+}
 
 // The table is empty where there's no /proc to read, as in a bare chroot.
 pub fn MountTable.read() -> MountTable {
   path: Path = "/proc/self/mountinfo"
-  text = io.read(path) catch io.Error { reason: :missing | :denied, .. } { [] }
+  text = io.read(path) catch e {
+    if e.reason is not :missing | :not_folder | :denied { fail e }
+    return MountTable { mounts: [], failure: e }
+  }
+
   parse(text) else fail io.error(path, :invalid)
 }
 

@@ -22,6 +22,7 @@ pub data Forecast {
   changed: List<Text>,   // files whose links couldn't be counted, which aren't counted as freed
   problems: List<Problem>,
   mounts_left_out: List<Text>,
+  mount_table_failure: io.Error?,
   search_problems: List<Problem>,  // empty if every link was found anyway
   source: ProofOnly<Source?>,
 }
@@ -112,6 +113,7 @@ pub fn forecast(selected: [Path], searched: [Path]) -> Forecast {
     changed: selection.changed_files(),
     problems,
     mounts_left_out,
+    mount_table_failure: walker.mount_table_failure(),
     search_problems: if search.is_done() { [] } else { search_problems },
     source: proof_only(source),
   }

@@ -1,6 +1,7 @@
 // Works out the private and shared space of every folder in a tree.
 part lemmas/survey
 
+import io
 import ./tally { Tally, Totals }
 import ./trail { Trail }
 import ./walk { Problem, Step, Walker, is_all_read, is_tally_of, links_in }
@@ -16,6 +17,7 @@ pub data Survey {
   rows: List<Row>,  // each folder before its subfolders, and of those the most private space first
   problems: List<Problem>,
   mounts_left_out: List<Text>,
+  mount_table_failure: io.Error?,
   changed_files: Size,  // how many changed during the walk, so that their links couldn't be counted
   steps: ProofOnly<List<Step>>,  // the whole walk
 }
@@ -67,6 +69,7 @@ pub fn survey(top: Path, max_depth: Size? = none) -> Survey {
     rows: builder.rows_in_order(),
     problems: walker.problems,
     mounts_left_out: walker.mounts_left_out(),
+    mount_table_failure: walker.mount_table_failure(),
     changed_files: builder.open[0].tally.files.count((_, held) => not held.is_trusted()),
     steps: builder.steps,
   }

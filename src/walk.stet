@@ -52,6 +52,9 @@ pub type Walker {
 
 pub fn Walker.new() -> Walker { Walker { mounts: MountTable.read() } }
 
+// If there's one, then only a folder on another device is known for a mount point.
+pub fn Walker.mount_table_failure(self) -> io.Error? { @mounts.failure }
+
 // The mount points that walks have passed by, unless they had a walk of their own.
 pub fn Walker.mounts_left_out(self) -> List<Text> {
   @mount_points.filter_map(((id, path)) => if id is some(top) and @tops.has(top) {
