@@ -77,6 +77,8 @@ pub fn Descent.metadata_of(self, name: Str) -> Metadata? {
 
 // Opens a subfolder of the current folder. Fails if something else now has its name.
 pub fn Descent.open(edit self, name: Str, id: FileId) -> (io.Folder, Metadata) {
+  claim if succeeds { id_of(result.1) == id }
+
   @open_in(@depth(), name, id)
 }
 
@@ -123,6 +125,8 @@ fn Descent.reopen(edit self) {
 }
 
 fn Descent.open_in(edit self, depth: Size, name: Str, id: FileId) -> (io.Folder, Metadata) {
+  claim if succeeds { id_of(result.1) == id }
+
   folder = @handle_at(depth).subfolder(name) catch e {
     // If the process may open no more, the highest folder that can be spared makes room.
     if e.reason is not :too_many or depth == 0 { fail e }
