@@ -41,6 +41,9 @@ Both commands take `--bytes`, for exact sizes. A total that includes an unreadab
 during the search or the search couldn't read somewhere that a missing link may be, 2 for a wrong
 argument, and 3 if output was lost. A closed pipe, as with `| head`, ends it quietly with 141.
 
+A folder that's renamed or removed after it was listed, and before the walk reaches it, gets no row.
+Standard error names it, and every total above it is marked.
+
 A folder is too deep if it's more than 4,096 levels below the folder where the walk began, or if its
 path from there is over 32,768 bytes. It's treated as unreadable, even if it's empty: its own blocks
 count, nothing in it is looked at, and standard error names it. The limit is only on folders, so
@@ -60,9 +63,9 @@ every file in a folder that's within it counts.
   and warn on standard error that what's mounted inside the folders may be counted.
 - Anything by a relative path, from a working folder whose own path is over 4,096 bytes.
 
-On a million files with three links each, either command took 10 to 12 s, where `du` took 8 s. It
-needs about 160 bytes of memory for each file, and more for each link that it names. Time grows with
-the square of a tree's depth: 4,000 nested folders with 255-byte names took a minute and 340 MB.
+On a million files with three links each, either command took 6 to 8 s, where `du` took 5 s. It
+needs about 160 bytes of memory for each file, and more for each link that it names. An entry costs
+more the deeper it is, up to the limit: a chain of 100,000 folders took under a second.
 
 ## What's proved, and what's tested
 The walk (src/walk.stet) turns the disk into steps: a folder entered or left, a link met, or
@@ -95,11 +98,16 @@ device and inode. That the function gets the right metadata, that a selection us
 that it skips what's in such a folder are only tested. The compiler also checks that the program
 uses no call that changes a file.
 
-Checked at run time: that a survey's walk never leaves more folders than it entered.
+Proved of the limit (src/descent.stet): the walk never goes into a folder that's too deep, by its own
+count of levels and bytes. That it counts those rightly, goes into every other folder and marks the
+one that it stops at are only tested.
+
+Checked at run time: that a survey's walk never leaves more folders than it entered, and that a
+folder which the walk has closed is opened again before it's used.
 
 The rest is only tested: that the walk meets each link once and in the right folder, notices what's
-unreadable and leaves out mounts, that all its steps are passed on, and the spelling of paths, the
-printing, warnings and exit codes. The tests:
+unreadable or gone and leaves out mounts, that all its steps are passed on, and the spelling of
+paths, the printing, warnings and exit codes. The tests:
 - compare both commands with a plain model, on generated trees, also when listings repeat names
 - fail each call of a survey, of a selection's walk and of the search in turn
 - move or add a link, or move a folder, before each of a command's file operations in turn
@@ -109,5 +117,5 @@ printing, warnings and exit codes. The tests:
 - try chains of folders that end on either side of the limit, and far past it
 - delete random selections from a real disk to see what survives, and write to a full device
 
-Bind mounts are tested only against a made-up mount table. A coarse clock and a repeated name are
-tested only on a simulated disk.
+Bind mounts are tested only against a made-up mount table. A coarse clock, a repeated name, changes
+during a walk and a missing /proc are tested only on a simulated disk.
