@@ -16,11 +16,17 @@ None.
 7. No total passes for complete if it leaves out a subfolder that the walk listed, unless that's a
    mount.
 8. However far a chain of folders goes past the walk's limit, it costs no more time or memory.
+9. Removing the folders after `Remove:` frees at least the size that I need. If all could be read,
+   leaving out any one of them frees less than that.
+10. On a readable tree that holds still, every row of a plan agrees with `free`.
+11. A plan walks no folder twice, and none after it has enough. It takes about as long as one `free`
+    without its search, however many folders I name.
+12. A file that's seen to change is freed in no row of a plan, and ADDS is never negative.
 
 ## Other rules
 - A folder's own blocks are private to it. Symbolic links, pipes and devices count as files.
 - Symbolic links in a tree aren't followed. One can name the folder to survey or search, but can't
-  be selected for `free`, since removing it would free nothing behind it.
+  be selected for `free` or `plan`, since removing it would free nothing behind it.
 - A mount point inside a folder is left out of its totals, with a line on standard error, and
   doesn't make them incomplete, even if it can't be examined. That covers bind mounts of files, and
   folders on another device, such as Btrfs subvolumes. To count one, name it too.
@@ -47,4 +53,12 @@ None.
 - Kept files are listed largest first, each under the first of its names in the selection.
 - What the search can't read is reported only if a link is still missing at the end. A link that's
   just outside the searched folders gets a hint on standard error, and the exit code stays 0.
+- In a plan, one folder is inside another only if the other's walk gets to it. So one that's behind a
+  mount point or an unreadable folder can stay beside the folder above it. What the inner one's walk
+  counted still counts when it's dropped, even if that's too deep from the outer one.
+- A plan warns of a mount point in any folder that it walked, unless the mount has a row of its own.
+  So it does warn of one that I named and it dropped.
+- If a folder is moved from one that a plan has walked to one that it hasn't yet, it counts where it
+  was first met. It's named on standard error, and marks the rows that include its new place.
+- Each letter of a SIZE's unit may be in either case. It may have any number of digits.
 - Paths are quoted as a shell reads them, with `$'…'` for control characters and invalid UTF-8.
