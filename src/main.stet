@@ -1,6 +1,7 @@
 // The command line of wouldfree.
 import cli
 import io
+import ./plan
 import ./removal
 import ./report { Units }
 import ./survey
@@ -18,6 +19,7 @@ data Options {
 type Command =
   | survey(SurveyOptions)  // show each folder's private and shared space
   | free(FreeOptions)      // show what removing some folders together would free
+  | plan(PlanOptions)      // show how much more each of some folders would free
 
 data SurveyOptions {
   folder: cli.File?,  // the top of the tree, by default the current folder
@@ -29,11 +31,16 @@ data FreeOptions {
   search: List<cli.File>,  // where to look for the other links, by default the current folder
 }
 
+data PlanOptions {
+  folders: Folders,  // the most dispensable first. They're only looked at.
+}
+
 type Folders = List<cli.File> where it.size > 0
 
 Options is cli.Cli { bytes as "-b --bytes", command as "COMMAND" }
 SurveyOptions is cli.Cli { folder as "FOLDER", depth as "-d --depth N" }
 FreeOptions is cli.Cli { folders as "FOLDER", search as "-s --search FOLDER" }
+PlanOptions is cli.Cli { folders as "FOLDER" }
 
 table Outcome | exit_code: u8 {
   complete    | 0
@@ -51,6 +58,12 @@ fn warn_of(problems: [Problem]) {
 fn warn_of_mounts(paths: [Text]) {
   for path in paths {
     warn("left out {report.path_text(path)}, where something else is mounted")
+  }
+}
+
+fn warn_of_changes(paths: [Text]) {
+  for path in paths {
+    warn("{report.path_text(path)} changed during the walk, so it isn't counted as freed")
   }
 }
 
@@ -100,10 +113,7 @@ fn run_free(options: FreeOptions, units: Units) -> Outcome {
   warn_of_mount_table(forecast.mount_table_failure)
   warn_of(forecast.problems)
   warn_of_mounts(forecast.mounts_left_out)
-  for path in forecast.changed {
-    warn("{report.path_text(path)} changed during the walk, so it isn't counted as freed")
-  }
-
+  warn_of_changes(forecast.changed)
   warn_of(forecast.search_problems)
   for file in forecast.kept {
     if file.has_changed {
@@ -121,12 +131,24 @@ fn run_free(options: FreeOptions, units: Units) -> Outcome {
   print_report(is_complete, add => report.write_forecast(forecast, units, add))
 }
 
+fn run_plan(options: PlanOptions, units: Units) -> Outcome {
+  folders = options.folders.map(folder => folder.path())
+  found = plan.plan(folders) catch e { return refuse(e) }
+  warn_of_mount_table(found.mount_table_failure)
+  warn_of(found.problems)
+  warn_of_mounts(found.mounts_left_out)
+  warn_of_changes(found.changed)
+
+  print_report(found.is_complete, add => report.write_plan(found, units, add))
+}
+
 fn main() -> u8 {
   options = cli.read<Options>("wouldfree") catch e { return cli.report(e) }
   units: Units = if options.bytes { :bytes } else { :readable }
   outcome = match options.command {
     :survey(chosen) => run_survey(chosen, units)
     :free(chosen) => run_free(chosen, units)
+    :plan(chosen) => run_plan(chosen, units)
   }
 
   outcome.exit_code

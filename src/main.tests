@@ -37,6 +37,17 @@ fn make_deep_trees() {
   make_file(4096, ["t/a/f"])
 }
 
+// The trees of the plan's examples. Each short file takes 4,096 bytes.
+fn make_plan_trees() {
+  make_file(40_960, ["mon/v", "tue/v", "wed/v"])
+  make_file(20_480, ["mon/db", "tue/db"])
+  for name in ["x/f", "t/a/f", "t/b/f", "u/f", "u/g", "a/f", "b/f", "b/g", "e/f"] {
+    make_file(4096, [name])
+  }
+
+  for number in 0..6 { make_file(4096, ["c d/f{number}"]) }
+}
+
 // Changes to the machine's disk, which run on it as programs.
 type Setup =
   | make_backups
@@ -57,6 +68,8 @@ type Setup =
   | close_proc
   | replace_proc_with_file
   | damage_mount_table
+  | make_plan_trees
+  | add_closed_folder
 
 fn run_setup(program: Str) -> u8 {
   setup = Setup.from_name(program) else return 127
@@ -82,6 +95,11 @@ fn run_setup(program: Str) -> u8 {
       io.save("/proc", "")
     }
     :damage_mount_table => io.save("/proc/self/mountinfo", "2 1\n")
+    :make_plan_trees => make_plan_trees()
+    :add_closed_folder => {
+      io.make_folders("x/u")
+      file_details.chmod("x/u", 0)
+    }
   } catch _ {
     return 1
   }
@@ -423,5 +441,83 @@ test "a deep tree that's within the limit is counted in full" with scenarios {
     set_up(:remove_first_folder)
     expect run_command("free --bytes t")
       == CommandResult { stdout: "Would be freed: 827392\nWould be kept:  0\n" }
+  })
+}
+
+fn with_plan_trees(scene: fn()) {
+  with_empty_disk(() => {
+    set_up(:make_plan_trees)
+    scene()
+  })
+}
+
+test "plan shows what each folder adds to those above it" with scenarios {
+  with_plan_trees(() => {
+    stdout = """
+            ADDS       FREED        KEPT  FOLDER
+            4096        4096       61440  mon
+            8192       12288       61440  x
+           24576       36864       40960  tue
+           45056       81920           0  wed
+
+      """
+    expect run_command("plan --bytes mon x tue wed") == CommandResult { stdout }
+  })
+}
+
+test "plan gives a row to each folder, as it was spelled, however they overlap" with scenarios {
+  with_plan_trees(() => {
+    stdout = """
+            ADDS       FREED        KEPT  FOLDER
+           12288       12288           0  u
+            8192       20480           0  t/a
+           12288       32768           0  t
+               0       32768           0  ./t/b
+               0       32768           0  u/
+
+      """
+    expect run_command("plan --bytes u t/a t ./t/b u/") == CommandResult { stdout }
+  })
+}
+
+const closed_folder = "wouldfree: can't read x/u: access is denied\n"
+
+const marked_plan = """
+        ADDS       FREED        KEPT              FOLDER
+        4096        4096       61440              mon
+       12288       16384       61440  incomplete  x
+       24576       40960       40960  incomplete  tue
+       45056       86016           0  incomplete  wed
+
+  """
+
+test "plan marks the rows from the first that includes an unreadable folder" with scenarios {
+  with_plan_trees(() => {
+    set_up(:add_closed_folder)
+    expect run_command("plan --bytes mon x tue wed")
+      == CommandResult { exit_code: 1, stdout: marked_plan, stderr: closed_folder }
+  })
+}
+
+test "plan refuses what free does" with scenarios {
+  with_plan_trees(() => {
+    expect run_command("plan t gone") == refusal("gone: no such file or folder")
+    expect run_command("plan t x/f") == refusal("x/f: it isn't a folder")
+    expect run_command("plan").exit_code == 2
+  })
+}
+
+test "plan names a file that changes during the walk, and marks each row with it" with scenarios {
+  with_empty_disk(() => {
+    stdout = """
+            ADDS       FREED        KEPT              FOLDER
+            4096        4096      102400  incomplete  t/a
+            4096        8192      102400  incomplete  t/b
+
+      """
+    stderr = "wouldfree: t/a/f changed during the walk, so it isn't counted as freed\n"
+    results = results_with_change("plan -b t/a t/b", each(:move_link_ahead, :add_link_ahead))
+    expect results.filter(result => result.exit_code != 0)
+      == [CommandResult { exit_code: 1, stdout, stderr }]
   })
 }

@@ -1,9 +1,10 @@
-// Compares both commands with a slow model of SPEC.md, on generated trees. The model knows every
+// Compares the commands with a slow model of SPEC.md, on generated trees. The model knows every
 // name of every file, and never looks at a link count.
 import file_details
 import io
 import system { FakeDisk }
 import ./disks { at, make_file }
+import ./plan
 import ./removal
 import ./survey
 import ./tally { Totals }
@@ -116,6 +117,25 @@ test "a forecast matches the model" (world: World, chosen: List<Place>) {
 
   expect forecast.kept.size == kept_count and forecast.changed.is_empty()
   expect forecast.kept.map(file => -file.bytes).is_sorted()
+}
+
+fn World.plan_rows(self, folders: [Place]) -> List<plan.Row> {
+  List.filled_by(folders.size, i => {
+    totals = @totals(folders[..i + 1])
+    adds = totals.private - @totals(folders[..i]).private
+    plan.Row { path: at(folders[i].path).display(), adds, totals }
+  })
+}
+
+test "a plan matches the model, and each row agrees with free" (world: World, chosen: List<Place>) {
+  world.build()
+  folders = chosen.filter(place => not world.is_hidden(place.path))
+  paths = folders.map(place => at(place.path))
+  rows = plan.plan(paths).rows
+  expect rows == world.plan_rows(folders)
+  for i, row in rows.first_items(4) {
+    expect row.totals == removal.forecast(paths[..i + 1], []).totals
+  }
 }
 
 // Runs `command`, and has the next run's listings give the chosen entries again at their ends.

@@ -120,14 +120,14 @@ pub fn forecast(selected: [Path], searched: [Path]) -> Forecast {
 }
 
 // Removing a symbolic link frees nothing of the folder that it leads to, so it can't stand for it.
-fn check_selectable(folder: Path) {
+pub fn check_selectable(folder: Path) {
   metadata = file_details.metadata(folder, follow: false) else fail io.error(folder, :missing)
   if metadata.kind is :link { fail io.error(folder, :link) }
   if metadata.kind is not :folder { fail io.error(folder, :not_folder) }
 }
 
-type Selection {
-  tally: Tally = Tally.new(),
+pub type Selection {
+  pub readonly tally: Tally = Tally.new(),
   names: Map<FileId, Trail> = Map(),  // a name for each file that was ever seen to be shared
   steps: ProofOnly<List<Step>> = proof_only([]),
 }
@@ -135,7 +135,9 @@ type Selection {
   claim every file, held in @tally.files { held.is_private() or @names.has(file) }
   claim every file, _ in @names { @tally.files.has(file) }
 
-fn Selection.take_step(edit self, step: Step) {
+pub fn Selection.new() -> Selection { Selection {} }
+
+pub fn Selection.take_step(edit self, step: Step) {
   claim @steps == old @steps + [step]
 
   @steps = proof_only(@steps + [step])
@@ -170,7 +172,7 @@ fn Selection.kept_files(self) -> Map<FileId, KeptFile> {
   kept
 }
 
-fn Selection.changed_files(self) -> List<Text> {
+pub fn Selection.changed_files(self) -> List<Text> {
   claim lists_changed_files(result, @names, @tally)
   claim if @tally.totals.is_complete { result.is_empty() }
 

@@ -3,6 +3,7 @@ import codec
 import printf
 import shlex
 import system
+import ./plan { Plan }
 import ./removal { Forecast, KeptFile }
 import ./survey { Row }
 import ./walk { Problem }
@@ -52,6 +53,24 @@ pub fn write_survey<E>(rows: [Row], units: Units, add: fn([u8]) fails E) {
     mark = if totals.is_complete { "" } else { incomplete_mark }
     cells = sizes.map(bytes => size_text(bytes, units))
     add(table_line(cells, size_width, mark.pad_end(mark_width), path_text(row.path)))
+  }
+}
+
+// The last row includes all the others, so it's marked if any is.
+pub fn write_plan<E>(plan: Plan, units: Units, add: fn([u8]) fails E) {
+  cells = plan.rows.map(row => {
+    [row.adds, row.totals.private, row.totals.shared].map(bytes => size_text(bytes, units))
+  })
+
+  widest_cell = cells.flat_map(sizes => sizes.map(size => size.size)).max() else 0
+  size_width = max(widest_readable_size, widest_cell)
+  is_complete = plan.rows[plan.rows.size - 1].totals.is_complete
+  mark_width = if is_complete { 0 } else { incomplete_mark.size + 2 }
+
+  add(table_line(["ADDS", "FREED", "KEPT"], size_width, "".pad_end(mark_width), "FOLDER"))
+  for number, row in plan.rows {
+    mark = if row.totals.is_complete { "" } else { incomplete_mark }
+    add(table_line(cells[number], size_width, mark.pad_end(mark_width), path_text(row.path)))
   }
 }
 
