@@ -40,12 +40,16 @@ pub spec fn is_tally_of(tally: Tally, steps: [Step]) -> Bool {
 pub type Reason = failed(FsError) | too_deep
 pub data Problem { path: Text, reason: Reason }
 
+// A subfolder that a walk passed over, because an earlier walk had entered it.
+pub data Overlap { path: Trail, folder: FileId }
+
 pub type Walker {
   pub readonly problems: List<Problem> = [],
   pub wanted_devices: Set<Int> = Set(),  // a mounted folder on one of these is entered after all
   mounts: MountTable,
   mount_points: List<(FileId?, Text)> = [],  // those left out. Some can't be examined.
   tops: Set<FileId> = Set(),
+  overlaps: List<Overlap> = [],
   walk_number: Int = 0,
   visited: Map<FileId, Int> = Map(),  // the number of the walk that entered each folder
 }
@@ -93,6 +97,9 @@ fn Walker.is_wanted(self, folder: FileId) -> Bool { @wanted_devices.has(folder.d
 
 // Returns the problems so far, and forgets them.
 pub fn Walker.take_problems(edit self) -> List<Problem> { replace(edit @problems, []) }
+
+// Returns the overlaps so far, and forgets them.
+pub fn Walker.take_overlaps(edit self) -> List<Overlap> { replace(edit @overlaps, []) }
 
 // Walks `top`, apart from the folders that this walker has already been through. Fails if `top`
 // isn't a folder. What can't be read is a step and a problem, and not a failure.
@@ -209,6 +216,7 @@ fn Walker.examine_folder<E>(
     // One walk meets a folder twice if it was moved meanwhile, or by a bind mount of a wanted disk.
     // A search has seen its links either way.
     if earlier_walk == @walk_number and not @is_wanted(id) { fail failure_at(path, :changed) }
+    if earlier_walk != @walk_number { @overlaps.push(Overlap { path, folder: id }) }
     return
   }
 

@@ -45,6 +45,17 @@ test "folders that overlap are walked once, in either order" {
   expect outer_first.problems.is_empty() and inner_first.problems.is_empty()
 }
 
+test "a walk tells which folders of earlier walks it passed over" {
+  for name in ["t/a/x/f", "t/b/f", "u/f"] { make_file(1, [name]) }
+  var walker = Walker.new()
+  passed_over = ["t/a/x", "u", "t/a", "t", "t/b"].map(top => {
+    _ = walker.steps(at(top))
+    walker.take_overlaps().map(overlap => overlap.path.text())
+  })
+
+  expect passed_over == [[], [], ["./t/a/x"], ["./t/a"], []]
+}
+
 test "what can't be read belongs to the nearest folder, and the walk goes on" {
   for name in ["t/closed/f", "t/listed/f", "t/listed/sub/f", "t/open/f"] { make_file(1, [name]) }
   file_details.chmod("t/closed", 0)
