@@ -4,6 +4,7 @@ import file_details
 import io
 import system { FakeDisk }
 import ./disks { at, make_file }
+import ./need { Need }
 import ./plan
 import ./removal
 import ./survey
@@ -138,6 +139,65 @@ test "a plan matches the model, and each row agrees with free" (world: World, ch
   }
 }
 
+// The ticket's steps for --need, with a whole new total for each question.
+fn World.folders_to_remove(self, folders: [Place], needed: Int) -> List<Place>? {
+  var left = List<Place>()
+  for folder in folders {
+    if @totals(left).private < needed { left.push(folder) }
+  }
+
+  if @totals(left).private < needed { return none }
+  for i in reverse 0..left.size {
+    if @totals(left[..i] + left[i + 1..]).private >= needed { _ = left.remove(i) }
+  }
+
+  left
+}
+
+fn World.expect_plan(self, folders: [Place], needed: Need) {
+  found = plan.plan(folders.map(place => at(place.path)), needed)
+  left = @folders_to_remove(folders, needed) else {
+    expect found.verdict == :short_by(needed - @totals(folders).private)
+    expect found.rows == @plan_rows(folders)
+    return
+  }
+
+  expect found.verdict == :enough and found.rows == @plan_rows(left)
+
+  // Whatever the steps, these are enough, and none is removed for nothing.
+  expect @totals(left).private >= needed
+  for i in 0..left.size { expect @totals(left[..i] + left[i + 1..]).private < needed }
+}
+
+type FewPlaces = List<Place> where it.size <= 8
+
+// The answer can turn only at what some of the folders free, so that's the size to ask for.
+test "a plan for a size matches the model" (world: World, chosen: FewPlaces, sized_by: FewPlaces) {
+  world.build()
+  folders = chosen.filter(place => not world.is_hidden(place.path))
+  for sample in [sized_by, folders, copy folders.last_items(2)] {
+    for extra in 0..2 {
+      needed = Need.of(Int(world.totals(sample).private) + extra) else continue
+      world.expect_plan(folders, needed)
+    }
+  }
+}
+
+test "so it does for every three folders, and each size that some of them free" {
+  world = linked_world()
+  world.build()
+  first = each(Place.all)
+  for second in Place.all {
+    for third in Place.all {
+      samples: [[Place]] = [[third], [first, third], [second, third]]
+      for sample in samples {
+        needed = Need.of(Int(world.totals(sample).private)) else panic("a folder takes space")
+        world.expect_plan([first, second, third], needed)
+      }
+    }
+  }
+}
+
 // Runs `command`, and has the next run's listings give the chosen entries again at their ends.
 fn repeat_in_listings(chosen: [u8], command: fn() fails io.Error) {
   calls_before = FileInfo.read_names.calls.size
@@ -218,6 +278,28 @@ test "whichever call fails, a forecast is right or is marked, and never promises
     expect_right_or_marked(forecast.totals, world.totals([:top]))
     expect forecast.totals.is_complete == forecast.problems.is_empty()
     if not forecast.totals.is_complete { marked_runs += 1 }
+  })
+
+  expect marked_runs >= 10
+}
+
+test "whichever call fails, a plan is right or is marked, and what it removes is enough" {
+  world = linked_world()
+  world.build()
+  needed = Need.of(Int(world.totals([:a, :ab]).private)) else panic("a folder takes space")
+  var marked_runs = 0
+  fail_each_call(() => {
+    found = plan.plan(["t/a/x", "outside", "t/ab", "t/a", "t"], needed) catch _ { return }
+    var removed = List<Place>()
+    for row in found.rows {
+      place = Place.all.first_where(place => place.path == row.path) else panic("a made-up row")
+      removed.push(place)
+      expect_right_or_marked(row.totals, world.totals(removed))
+    }
+
+    expect found.verdict is not :enough or world.totals(removed).private >= needed
+    expect found.is_complete == found.problems.is_empty()
+    if not found.is_complete { marked_runs += 1 }
   })
 
   expect marked_runs >= 10

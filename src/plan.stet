@@ -1,70 +1,116 @@
 // Works out what removing some folders would free, as they're given up one after another.
 import io
+import ./choice { Choice, Part, all_of, drop_spare }
+import ./need { Need }
 import ./removal { Selection, check_selectable }
 import ./tally { FileId, Link, Status, Tally, Totals }
-import ./walk { Problem, Walker }
+import ./walk { Problem, Step, Walker }
 
 // The totals are those of this folder together with the rows above it.
 pub data Row { path: Text, adds: i128, totals: Totals }
 
+pub type Verdict = no_need | enough | short_by(i128)
+
 pub data Plan {
   rows: List<Row>,
-  is_complete: Bool,    // whether all that was walked could be counted
+  verdict: Verdict,
+  is_complete: Bool,    // whether all that was walked could be counted, even what has no row
   changed: List<Text>,  // files whose links couldn't be counted, which are freed in no row
   problems: List<Problem>,
   mounts_left_out: List<Text>,
   mount_table_failure: io.Error?,
 }
 
-// What the walk of one named folder met. That leaves out the folders that earlier walks entered.
-data Part {
-  path: Text,
-  files: List<FileId> = [],  // one for each link, and for each folder's own blocks
-  is_all_read: Bool = true,
-}
-
-type Walks { walker: Walker, selection: Selection = Selection.new(), parts: List<Part> = [] }
-
 // The most dispensable folder comes first.
-pub fn plan(folders: [Path]) -> Plan {
+pub fn plan(folders: [Path], needed: Need? = none) -> Plan {
   for folder in folders { check_selectable(folder) }
 
-  var walks = Walks { walker: Walker.new() }
-  for folder in folders { walks.add(folder) }
+  var walker = Walker.new(), taken = Taken {}
+  for folder in folders {
+    taken.add(folder, edit walker)
+    if verdict_on(taken.selection.tally.totals.private, needed) is :enough { break }
+  }
+
+  whole = taken.selection.tally
+  verdict = verdict_on(whole.totals.private, needed)
+  chosen = if verdict is :enough and needed is some(bytes) {
+    drop_spare(taken.parts, whole, bytes)
+  } else {
+    all_of(taken.parts)
+  }
 
   Plan {
-    rows: rows_of(walks.parts, walks.selection.tally),
-    is_complete: walks.selection.tally.totals.is_complete,
-    changed: walks.selection.changed_files(),
-    problems: walks.walker.problems,
-    mounts_left_out: walks.walker.mounts_left_out(),
-    mount_table_failure: walks.walker.mount_table_failure(),
+    rows: rows_of(taken.parts, chosen, whole),
+    verdict,
+    is_complete: whole.totals.is_complete,
+    changed: taken.selection.changed_files(),
+    problems: taken.problems,
+    mounts_left_out: walker.mounts_left_out(),
+    mount_table_failure: walker.mount_table_failure(),
   }
 }
 
-fn Walks.add(edit self, folder: Path) {
-  var part = Part { path: folder.display() }
-  @walker.walk(folder, step => {
-    @selection.take_step(step)
-    match step {
-      :enter(_, link) | :file(_, link) => part.files.push(link.file)
-      :unreadable => part.is_all_read = false
-      :leave => {}
-    }
-  })
+fn verdict_on(freed: i128, needed: Need?) -> Verdict {
+  bytes = needed else return :no_need
+  if freed >= bytes { :enough } else { :short_by(bytes - freed) }
+}
 
-  @parts.push(part)
+// The folders that have been walked so far.
+type Taken {
+  selection: Selection = Selection.new(),
+  parts: List<Part> = [],
+  outermost: Map<FileId, Size> = Map(),  // the parts that no later walk came to, by their folders
+  problems: List<Problem> = [],
+}
+
+fn Taken.add(edit self, folder: Path, edit walker: Walker) {
+  number = @parts.size
+  @parts.push(Part { path: folder.display() })
+  walker.walk(folder, step => @take_step(step))
+  @problems.append(walker.take_problems())
+
+  for overlap in walker.take_overlaps() {
+    if @outermost.swap_remove(overlap.folder) is some(inner) {
+      @parts[inner].outer = number
+    } else {
+      // It was moved here from another part. This one has to be marked, in case that's dropped.
+      @problems.push(Problem { path: overlap.path.text(), reason: :failed(:changed) })
+      @take_step(:unreadable)
+    }
+  }
+
+  if @parts[number].files.first() is some(top) { @outermost[top] = number }
+}
+
+fn Taken.take_step(edit self, step: Step) {
+  @selection.take_step(step)
+  edit part = @parts[@parts.size - 1]
+  match step {
+    :enter(_, link) | :file(_, link) => part.files.push(link.file)
+    :unreadable => part.is_all_read = false
+    :leave => {}
+  }
 }
 
 // The rows are added up only after the last walk, which may find that an earlier file has changed.
-fn rows_of(parts: [Part], whole: Tally) -> List<Row> {
+fn rows_of(parts: [Part], chosen: Choice, whole: Tally) -> List<Row> {
+  var parts_by_row = List.filled(parts.size, List<Size>())
+  for number, removed_with in chosen {
+    if removed_with is some(named) { parts_by_row[named].push(number) }
+  }
+
   var rows = List<Row>(), tally = Tally.new()
-  for part in parts {
+  for named, numbers in parts_by_row {
+    if numbers.is_empty() { continue }
+
     freed_above = tally.totals.private
-    for file in part.files { tally.add(final_link(file, whole)) }
-    if not part.is_all_read { tally.mark_incomplete() }
+    for number in numbers {
+      for file in parts[number].files { tally.add(final_link(file, whole)) }
+      if not parts[number].is_all_read { tally.mark_incomplete() }
+    }
+
     adds = tally.totals.private - freed_above
-    rows.push(Row { path: part.path, adds, totals: tally.totals })
+    rows.push(Row { path: parts[named].path, adds, totals: tally.totals })
   }
 
   rows
