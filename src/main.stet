@@ -1,6 +1,7 @@
 // The command line of wouldfree.
 import cli
 import io
+import ./need { Need }
 import ./plan
 import ./removal
 import ./report { Units }
@@ -19,7 +20,7 @@ data Options {
 type Command =
   | survey(SurveyOptions)  // show each folder's private and shared space
   | free(FreeOptions)      // show what removing some folders together would free
-  | plan(PlanOptions)      // show how much more each of some folders would free
+  | plan(PlanOptions)      // show what folders would free in turn, and which must go for a size
 
 data SurveyOptions {
   folder: cli.File?,  // the top of the tree, by default the current folder
@@ -33,6 +34,8 @@ data FreeOptions {
 
 data PlanOptions {
   folders: Folders,  // the most dispensable first. They're only looked at.
+  // choose folders that free this much: bytes, or a size such as 500M or 1.5GiB
+  need: cli.AnyText?,
 }
 
 type Folders = List<cli.File> where it.size > 0
@@ -40,13 +43,14 @@ type Folders = List<cli.File> where it.size > 0
 Options is cli.Cli { bytes as "-b --bytes", command as "COMMAND" }
 SurveyOptions is cli.Cli { folder as "FOLDER", depth as "-d --depth N" }
 FreeOptions is cli.Cli { folders as "FOLDER", search as "-s --search FOLDER" }
-PlanOptions is cli.Cli { folders as "FOLDER" }
+PlanOptions is cli.Cli { folders as "FOLDER", need as "--need SIZE" }
 
 table Outcome | exit_code: u8 {
   complete    | 0
   incomplete  | 1
-  bad_folder  | 2
+  refused     | 2
   output_lost | 3
+  not_enough  | 4
 }
 
 fn warn(message: Str) { io.print_error("wouldfree: {message}") }
@@ -75,7 +79,13 @@ fn warn_of_mount_table(failure: io.Error?) {
 
 fn refuse(failure: io.Error) -> Outcome {
   warn("{report.path_text(failure.path)}: {failure.reason}")
-  :bad_folder
+  :refused
+}
+
+fn refuse_size(text: Str) -> Outcome {
+  rule = "a size such as 4096, 500M or 1.5GiB, above zero and at most 1000000T"
+  warn("--need {report.path_text(text)}: expected {rule}")
+  :refused
 }
 
 fn print_report(is_complete: Bool, write: fn(fn([u8]) fails io.Error) fails io.Error) -> Outcome {
@@ -132,14 +142,20 @@ fn run_free(options: FreeOptions, units: Units) -> Outcome {
 }
 
 fn run_plan(options: PlanOptions, units: Units) -> Outcome {
+  var needed: Need? = none
+  if options.need is some(size) {
+    needed = need.parse(size.text()) else return refuse_size(size.text())
+  }
+
   folders = options.folders.map(folder => folder.path())
-  found = plan.plan(folders) catch e { return refuse(e) }
+  found = plan.plan(folders, needed) catch e { return refuse(e) }
   warn_of_mount_table(found.mount_table_failure)
   warn_of(found.problems)
   warn_of_mounts(found.mounts_left_out)
   warn_of_changes(found.changed)
 
-  print_report(found.is_complete, add => report.write_plan(found, units, add))
+  outcome = print_report(found.is_complete, add => report.write_plan(found, units, add))
+  if found.verdict is :short_by(_) and outcome is not :output_lost { :not_enough } else { outcome }
 }
 
 fn main() -> u8 {

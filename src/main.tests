@@ -70,6 +70,7 @@ type Setup =
   | damage_mount_table
   | make_plan_trees
   | add_closed_folder
+  | close_wednesday
 
 fn run_setup(program: Str) -> u8 {
   setup = Setup.from_name(program) else return 127
@@ -96,6 +97,7 @@ fn run_setup(program: Str) -> u8 {
     }
     :damage_mount_table => io.save("/proc/self/mountinfo", "2 1\n")
     :make_plan_trees => make_plan_trees()
+    :close_wednesday => file_details.chmod("wed", 0)
     :add_closed_folder => {
       io.make_folders("x/u")
       file_details.chmod("x/u", 0)
@@ -503,6 +505,7 @@ test "plan refuses what free does" with scenarios {
   with_plan_trees(() => {
     expect run_command("plan t gone") == refusal("gone: no such file or folder")
     expect run_command("plan t x/f") == refusal("x/f: it isn't a folder")
+    expect run_command("plan t gone --need 1") == refusal("gone: no such file or folder")
     expect run_command("plan").exit_code == 2
   })
 }
@@ -519,5 +522,84 @@ test "plan names a file that changes during the walk, and marks each row with it
     results = results_with_change("plan -b t/a t/b", each(:move_link_ahead, :add_link_ahead))
     expect results.filter(result => result.exit_code != 0)
       == [CommandResult { exit_code: 1, stdout, stderr }]
+  })
+}
+
+const plan_for_24k = """
+        ADDS       FREED        KEPT  FOLDER
+        4096        4096       61440  mon
+       24576       28672       40960  tue
+
+  Remove: mon tue
+
+  """
+
+test "plan stops when it has enough, and drops what it can do without" with scenarios {
+  with_plan_trees(() => {
+    if each(false, true) { set_up(:close_wednesday) }
+    expect run_command("plan --bytes mon x tue wed --need 24K")
+      == CommandResult { stdout: plan_for_24k }
+  })
+}
+
+test "plan quotes the folders to remove, and exactly enough will do" with scenarios {
+  with_plan_trees(() => {
+    stdout = """
+            ADDS       FREED        KEPT  FOLDER
+         8.0 KiB     8.0 KiB         0 B  a
+        28.0 KiB    36.0 KiB         0 B  'c d'
+
+      Remove: a 'c d'
+
+      """
+    expect run_command("plan a b 'c d' e --need 36K") == CommandResult { stdout }
+  })
+}
+
+test "plan drops a folder that's inside one that stays, and counts it there" with scenarios {
+  with_plan_trees(() => {
+    stdout = """
+            ADDS       FREED        KEPT  FOLDER
+           20480       20480           0  t
+
+      Remove: t
+
+      """
+    expect run_command("plan --bytes t/a t u --need 12.5kib") == CommandResult { stdout }
+  })
+}
+
+test "plan says how far short all the folders fall" with scenarios {
+  with_plan_trees(() => {
+    stdout = """
+            ADDS       FREED        KEPT  FOLDER
+           20480       20480           0  t
+           12288       32768           0  u
+
+      Not enough: short by 72090
+
+      """
+    expect run_command("plan --bytes t u --need 0.1M") == CommandResult { exit_code: 4, stdout }
+    expect run_command("plan t u --need 0.1M").stdout.ends_with("short by 70.4 KiB\n")
+  })
+}
+
+test "plan names what it couldn't read, even in a folder that it dropped" with scenarios {
+  with_plan_trees(() => {
+    set_up(:add_closed_folder)
+    expect run_command("plan --bytes mon x tue wed --need 24K")
+      == CommandResult { exit_code: 1, stdout: plan_for_24k, stderr: closed_folder }
+
+    stdout = marked_plan + "\nNot enough: short by 962560 (incomplete)\n"
+    expect run_command("plan --bytes mon x tue wed --need 1M")
+      == CommandResult { exit_code: 4, stdout, stderr: closed_folder }
+  })
+}
+
+test "plan refuses a wrong size, and names it" with scenarios {
+  with_plan_trees(() => {
+    size = each("10GB", "0", "1000001T", "-1", "-K", "''", "'1 K'")
+    rule = "a size such as 4096, 500M or 1.5GiB, above zero and at most 1000000T"
+    expect run_command("plan t --need {size}") == refusal("--need {size}: expected {rule}")
   })
 }

@@ -56,22 +56,38 @@ pub fn write_survey<E>(rows: [Row], units: Units, add: fn([u8]) fails E) {
   }
 }
 
+pub fn write_plan<E>(found: Plan, units: Units, add: fn([u8]) fails E) {
+  write_plan_table(found.rows, units, add)
+  match found.verdict {
+    :no_need => {}
+    :enough => add("\nRemove: {found.rows.map(row => path_text(row.path)).join(" ")}\n")
+    :short_by(bytes) => {
+      is_complete = found.rows[found.rows.size - 1].totals.is_complete
+      add("\nNot enough: short by {size_text(bytes, units)}{mark_after_size(is_complete)}\n")
+    }
+  }
+}
+
 // The last row includes all the others, so it's marked if any is.
-pub fn write_plan<E>(plan: Plan, units: Units, add: fn([u8]) fails E) {
-  cells = plan.rows.map(row => {
+fn write_plan_table<E>(rows: [plan.Row], units: Units, add: fn([u8]) fails E) {
+  cells = rows.map(row => {
     [row.adds, row.totals.private, row.totals.shared].map(bytes => size_text(bytes, units))
   })
 
   widest_cell = cells.flat_map(sizes => sizes.map(size => size.size)).max() else 0
   size_width = max(widest_readable_size, widest_cell)
-  is_complete = plan.rows[plan.rows.size - 1].totals.is_complete
+  is_complete = rows[rows.size - 1].totals.is_complete
   mark_width = if is_complete { 0 } else { incomplete_mark.size + 2 }
 
   add(table_line(["ADDS", "FREED", "KEPT"], size_width, "".pad_end(mark_width), "FOLDER"))
-  for number, row in plan.rows {
+  for number, row in rows {
     mark = if row.totals.is_complete { "" } else { incomplete_mark }
     add(table_line(cells[number], size_width, mark.pad_end(mark_width), path_text(row.path)))
   }
+}
+
+fn mark_after_size(is_complete: Bool) -> Text {
+  if is_complete { "" } else { " ({incomplete_mark})" }
 }
 
 fn table_line(sizes: [Text], size_width: Size, mark: Str, path: Str) -> Text {
@@ -81,7 +97,7 @@ fn table_line(sizes: [Text], size_width: Size, mark: Str, path: Str) -> Text {
 // The totals come first, since the list of files can be very long.
 pub fn write_forecast<E>(forecast: Forecast, units: Units, add: fn([u8]) fails E) {
   totals = forecast.totals
-  mark = if totals.is_complete { "" } else { " ({incomplete_mark})" }
+  mark = mark_after_size(totals.is_complete)
   add("Would be freed: {size_text(totals.private, units)}{mark}\n")
   add("Would be kept:  {size_text(totals.shared, units)}{mark}\n")
 

@@ -1,3 +1,6 @@
+import ./plan
+import ./tally { Totals }
+
 test "sizes are readable or exact" {
   expect size_text(512, :readable) == "512 B"
   expect size_text(3 << 29, :readable) == "1.5 GiB"
@@ -14,4 +17,19 @@ test "a path is quoted if a shell would need that" {
 
 test "no name puts a control character in the report" (name: List<u8>) {
   expect not path_text(system.decode_file_name(name)).chars.any(char => char.is_unsafe_to_print())
+}
+
+test "a plan's columns are as wide as its widest size, in whichever row that is" {
+  large = 123_456_789_012
+  rows: List<plan.Row> = [
+    plan.Row { path: "a", adds: 1, totals: Totals { private: 1, shared: large } },
+    plan.Row { path: "b", adds: 2, totals: Totals { private: 3 } },
+  ]
+  var text = List<u8>()
+  write_plan_table(rows, :bytes, bytes => text.extend(bytes))
+  expect text.utf8_lossy().lines() == [
+    "        ADDS         FREED          KEPT  FOLDER",
+    "           1             1  123456789012  a",
+    "           2             3             0  b",
+  ]
 }
