@@ -9,6 +9,9 @@ pub data Part {
   outer: Size? = none,  // the later part whose walk came to this one's folder
 }
 
+// Returns none if an earlier walk had entered the folder, so that this one met nothing.
+pub fn Part.top(self) -> FileId? { @files.first() }
+
 // For each part, the number of the folder that it's removed with, or none if it's spared. That's
 // its own number if its folder is still to be named.
 pub type Choice = List<Size?>

@@ -153,6 +153,9 @@ fn run_plan(options: PlanOptions, units: Units) -> Outcome {
   warn_of(found.problems)
   warn_of_mounts(found.mounts_left_out)
   warn_of_changes(found.changed)
+  if found.device_count > 1 {
+    warn("the folders are on {found.device_count} devices, whose space is added together")
+  }
 
   outcome = print_report(found.is_complete, add => report.write_plan(found, units, add))
   if found.verdict is :short_by(_) and outcome is not :output_lost { :not_enough } else { outcome }

@@ -209,20 +209,21 @@ test "free says when the search didn't find a link" with scenarios {
   })
 }
 
-test "both commands say which mounts they left out" with scenarios {
+test "each command says which mounts they left out" with scenarios {
   with_backups(() => {
     scenarios.write_file("/proc/self/mountinfo", "2 1 8:1 /x /here/backups/mon/log rw\n")
     stderr = "wouldfree: left out backups/mon/log, where something else is mounted\n"
     expect run_command("free -b backups")
       == CommandResult { stdout: "Would be freed: 169984\nWould be kept:  0\n", stderr }
     expect run_command("survey backups").stderr == stderr
+    expect run_command("plan backups").stderr == stderr
   })
 }
 
-test "without the mount table, both commands warn once, and answer as before" with scenarios {
+test "without the mount table, each command warns once, and answers as before" with scenarios {
   with_backups(() => {
     if each(false, true) { set_up(:close_tuesday) }
-    command = each("survey backups", "free backups/mon backups/wed -s backups -s .")
+    command = each("survey backups", "free backups/mon backups/wed -s backups -s .", "plan backups")
     usual = run_command(command)
     (setup, reason) =
       each((Setup.remove_proc, "no such file or folder"), (:close_mount_table, "access is denied"))
@@ -241,7 +242,7 @@ test "whatever is wrong with the mount table, no mount is counted in silence" wi
     )
 
     set_up(fault)
-    result = run_command(each("survey backups", "free backups"))
+    result = run_command(each("survey backups", "free backups", "plan backups"))
     expect result.stderr.lines().size == 1 and result.stderr.contains("/proc/self/mountinfo")
     expect result.exit_code == if fault is :damage_mount_table { 2 } else { 0 }
   })
@@ -601,5 +602,34 @@ test "plan refuses a wrong size, and names it" with scenarios {
     size = each("10GB", "0", "1000001T", "-1", "-K", "''", "'1 K'")
     rule = "a size such as 4096, 500M or 1.5GiB, above zero and at most 1000000T"
     expect run_command("plan t --need {size}") == refusal("--need {size}: expected {rule}")
+  })
+}
+
+const two_devices = "wouldfree: the folders are on 2 devices, whose space is added together\n"
+
+test "plan says once that it adds up several devices, if it walked them" with scenarios {
+  with_plan_trees(() => {
+    usual = run_command("plan a u b t/a t/b")
+    scenarios.main_host().edit_disk(disk => disk.mount("t"))
+    expect run_command("plan a u b t/a t/b") == CommandResult { ..usual, stderr: two_devices }
+    expect run_command("plan a t --need 20K").stderr == two_devices  // though it drops a
+    expect run_command("plan a t --need 8K").stderr == ""
+    expect run_command("plan t/a t/b").stderr == ""
+  })
+}
+
+test "plan warns of a mount inside a folder, unless the mount has a row" with scenarios {
+  with_plan_trees(() => {
+    scenarios.main_host().edit_disk(disk => disk.mount("t/a"))
+    left_out = "wouldfree: left out t/a, where something else is mounted\n"
+    (arguments, removed, stderr) = each(
+      ("t/a t --need 20K", "t/a t", "{two_devices}"),
+      ("t/a t --need 12K", "t", "{left_out}{two_devices}"),
+      ("t t/a --need 12K", "t", "{left_out}"),
+    )
+
+    result = run_command("plan {arguments}")
+    expect result.stdout.ends_with("Remove: {removed}\n")
+    expect result.stderr == stderr and result.exit_code == 0
   })
 }

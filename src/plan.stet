@@ -19,6 +19,7 @@ pub data Plan {
   problems: List<Problem>,
   mounts_left_out: List<Text>,
   mount_table_failure: io.Error?,
+  device_count: Size,  // of the folders that were walked
 }
 
 // The most dispensable folder comes first.
@@ -45,14 +46,24 @@ pub fn plan(folders: [Path], needed: Need? = none) -> Plan {
     is_complete: whole.totals.is_complete,
     changed: taken.selection.changed_files(),
     problems: taken.problems,
-    mounts_left_out: walker.mounts_left_out(),
+    mounts_left_out: walker.mounts_left_out_of(counted_tops(taken.parts, chosen)),
     mount_table_failure: walker.mount_table_failure(),
+    device_count: Set.of(taken.parts.filter_map(part => part.top()?.device)).size,
   }
 }
 
 fn verdict_on(freed: i128, needed: Need?) -> Verdict {
   bytes = needed else return :no_need
   if freed >= bytes { :enough } else { :short_by(bytes - freed) }
+}
+
+fn counted_tops(parts: [Part], chosen: Choice) -> Set<FileId> {
+  var tops = Set<FileId>()
+  for number, part in parts {
+    if chosen[number] is not none and part.top() is some(top) { tops.add(top) }
+  }
+
+  tops
 }
 
 // The folders that have been walked so far.
@@ -79,7 +90,7 @@ fn Taken.add(edit self, folder: Path, edit walker: Walker) {
     }
   }
 
-  if @parts[number].files.first() is some(top) { @outermost[top] = number }
+  if @parts[number].top() is some(top) { @outermost[top] = number }
 }
 
 fn Taken.take_step(edit self, step: Step) {

@@ -60,8 +60,11 @@ pub fn Walker.new() -> Walker { Walker { mounts: MountTable.read() } }
 pub fn Walker.mount_table_failure(self) -> io.Error? { @mounts.failure }
 
 // The mount points that walks have passed by, unless they had a walk of their own.
-pub fn Walker.mounts_left_out(self) -> List<Text> {
-  @mount_points.filter_map(((id, path)) => if id is some(top) and @tops.has(top) {
+pub fn Walker.mounts_left_out(self) -> List<Text> { @mounts_left_out_of(@tops) }
+
+// The same, if only the walks of the `counted` folders go into the totals.
+pub fn Walker.mounts_left_out_of(self, counted: Set<FileId>) -> List<Text> {
+  @mount_points.filter_map(((id, path)) => if id is some(top) and counted.has(top) {
     none
   } else {
     path
