@@ -94,6 +94,8 @@ def check_bytes():
         size = chain.size_to(129) + file_size
         rows = ["PRIVATE SHARED TOTAL FOLDER", f"{size} 0 {size} incomplete long"]
         expect("survey --bytes --depth 0 long", 1, rows, chain.too_deep(129))
+        rows = ["ADDS FREED KEPT FOLDER", f"{size} {size} 0 incomplete long", "", "Remove: long"]
+        expect("plan --bytes long --need 1", 1, rows, chain.too_deep(129))
 
 
 def check_search():

@@ -75,6 +75,32 @@ def check_removal(selection, before):
     assert sorted(named) == sorted(path for path, inode in survivors.items() if inode in touched)
 
 
+def freed_by(selection, before):
+    tops = tuple(f"{folder}/" for folder in selection)
+    survivors = {inode for path, inode in before.items() if not f"{path}/".startswith(tops)}
+    return space(set(before.values()) - survivors)
+
+
+def check_plan(rng, folders, before):
+    rows = [row.split() for row in run("plan", "-b", *folders)[1:]]
+    assert [int(row[1]) for row in rows] == [
+        freed_by(folders[: count + 1], before) for count in range(len(folders))
+    ]
+
+    need = rng.randint(1, int(rows[-1][1]))
+    lines = run("plan", "-b", "--need", str(need), *folders)
+    chosen = lines[-1].split()[1:]
+    assert lines[:-2] == run("plan", "-b", *chosen)
+    for folder in chosen:
+        assert freed_by([other for other in chosen if other != folder], before) < need, folder
+
+    # This fails if one is named twice, or after a folder that it's in.
+    for folder in chosen:
+        shutil.rmtree(folder)
+    alive = {before[path] for path in entries("t")}
+    assert space(set(before.values()) - alive) == int(lines[-3].split()[1]) >= need
+
+
 for seed in range(20):
     print("seed", seed)
     rng = random.Random(seed)
@@ -82,4 +108,8 @@ for seed in range(20):
     before = entries("t")
     check_survey(folders, before)
     check_removal(rng.choices(folders[1:], k=rng.randint(1, 6)), before)
+    shutil.rmtree("t")
+
+    folders = build(rng)
+    check_plan(rng, rng.choices(folders[1:], k=rng.randint(1, 12)), entries("t"))
     shutil.rmtree("t")

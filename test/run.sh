@@ -77,6 +77,8 @@ expect_lost_output survey t
 expect_lost_output survey long
 expect_lost_output free t/old --search t
 expect_lost_output free t/old --search missing  # This would otherwise exit with 1.
+expect_lost_output plan long/*
+expect_lost_output plan t --need 1T  # And this with 4.
 
 expect_exit 2 survey missing
 expect_exit 0 --help

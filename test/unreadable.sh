@@ -35,3 +35,11 @@ for folder in t/a t/a/closed t/listed; do
 done
 
 $restricted "$PROGRAM" free t/open --search t > out
+
+# A plan is marked from the unreadable folder on, and never looks at one that it doesn't need.
+expect_incomplete plan t/open t/a t/open
+marked=$(sed -n 's/.* incomplete  //p' out | tr '\n' ' ')
+[ "$marked" = 't/a t/open ' ] || { cat out; exit 1; }
+echo x > t/open/f
+sync t/open/f
+$restricted "$PROGRAM" plan t/open t/a --need 1 > out

@@ -1,0 +1,53 @@
+#!/usr/bin/env python3
+"""Checks that a plan for 10,000 folders costs about what one `free` on them does."""
+import os
+import subprocess
+
+PROGRAM = os.environ["PROGRAM"]
+COUNT = 10_000
+
+
+def run(*arguments):
+    """Returns the lines that it printed, and the processor time that it took."""
+    with open("out", "w+") as out:
+        child = subprocess.Popen([PROGRAM, *arguments], stdout=out)
+        _, status, usage = os.wait4(child.pid, 0)
+        assert status == 0, status
+        out.seek(0)
+        return out.read().splitlines(), usage.ru_utime + usage.ru_stime
+
+
+def allocated(path):
+    return os.stat(path).st_blocks * 512
+
+
+def expect_plan(folders, need, removed):
+    """`removed` has to free just `need`."""
+    _, free_time = run("free", *folders, "--search", "empty")
+    lines, plan_time = run("plan", "--bytes", *folders, "--need", str(need))
+    assert lines[-1].split() == ["Remove:", *removed], lines[-1][:200]
+    assert lines[-3].split()[1] == str(need) and len(lines) == len(removed) + 3
+    assert plan_time <= 3 * free_time + 1, f"{plan_time:.2f} s, but {free_time:.2f} s for free"
+
+
+# Each folder shares a file with the next. Only the last pair's file takes any space.
+os.mkdir("empty")
+folders = [f"t/{number}" for number in range(COUNT)]
+for folder in folders:
+    os.makedirs(folder)
+for folder, following in zip(folders, folders[1:]):
+    with open(f"{folder}/own", "wb") as file:
+        if following == folders[-1]:
+            file.write(os.urandom(4096 * COUNT))
+            file.flush()
+            os.fsync(file.fileno())
+    os.link(f"{folder}/own", f"{following}/link")
+
+whole = sum(map(allocated, folders)) + allocated(f"{folders[-2]}/own")
+last_pair = sum(map(allocated, folders[-2:])) + allocated(f"{folders[-2]}/own")
+expect_plan(folders, last_pair, folders[-2:])
+
+# Where a folder takes no space itself, as on tmpfs, the others are never needed.
+if allocated("t") > 0:
+    expect_plan(folders, whole, folders)
+    expect_plan(folders + ["t"], whole + allocated("t"), ["t"])
