@@ -36,10 +36,35 @@ that would keep the rest alive.
 It looks for those links under each `--search FOLDER`, or else under the current folder, and stops
 when it has them all. It says how many it didn't find. The totals don't depend on the search.
 
-Both commands take `--bytes`, for exact sizes. A total that includes an unreadable folder is marked
-`incomplete`. The exit code is 0 for a full answer, 1 if a total is incomplete, a kept file changed
-during the search or the search couldn't read somewhere that a missing link may be, 2 for a wrong
-argument, and 3 if output was lost. A closed pipe, as with `| head`, ends it quietly with 141.
+`plan FOLDER...` takes folders in order, the most dispensable first. FREED and KEPT are what `free`
+would say of each folder together with those above it, and ADDS is how much more that frees.
+
+    $ wouldfree plan backups/mon backups/wed backups/tue
+          ADDS       FREED        KEPT  FOLDER
+       4.0 KiB     4.0 KiB    58.0 MiB  backups/mon
+       4.0 KiB     8.0 KiB    58.0 MiB  backups/wed
+      58.0 MiB    58.0 MiB         0 B  backups/tue
+
+With `--need SIZE` it takes folders until they free that much, and never walks the rest. Then it
+goes back from the last to the first, and drops each one that it can do without.
+
+    $ wouldfree plan backups/mon backups/wed backups/tue --need 5M
+          ADDS       FREED        KEPT  FOLDER
+       4.0 KiB     4.0 KiB    58.0 MiB  backups/mon
+       8.0 MiB     8.0 MiB    50.0 MiB  backups/tue
+
+    Remove: backups/mon backups/tue
+
+If they all free too little, it shows every row and ends with `Not enough: short by X`. SIZE is
+bytes, or ends in K, M, G or T for powers of 1,024, as in `500m` or `1.5GiB`. It's rounded up to a
+whole byte, and is at most `1000000T`. A plan goes by what could be counted. Standard error names
+any trouble, even in a folder that was dropped, and says if several devices are added together.
+
+Every command takes `--bytes`, for exact sizes. A total that includes an unreadable folder is marked
+`incomplete`. The exit code is 0 for a full answer, 2 for a wrong argument, and 3 if output was
+lost. Otherwise it's 4 if a plan frees too little. It's 1 if a total is incomplete, a plan met
+trouble in a folder that it dropped, a kept file changed during the search or the search couldn't
+read somewhere that a missing link may be. A closed pipe, as with `| head`, ends it quietly with 141.
 
 A folder that's renamed or removed after it was listed, and before the walk reaches it, gets no row.
 Standard error names it, and every total above it is marked.
@@ -59,13 +84,16 @@ every file in a folder that's within it counts.
     from one that hadn't been listed yet, the walk never hears of it.
   - A file or a folder is renamed or replaced just as the folder that it's in is being listed.
   - Anything changes after the walk has passed it.
-- Bind mounts, if the mount table in /proc is missing or may not be read. Both commands still run,
+- Bind mounts, if the mount table in /proc is missing or may not be read. The commands still run,
   and warn on standard error that what's mounted inside the folders may be counted.
 - Anything by a relative path, from a working folder whose own path is over 4,096 bytes.
 
-On a million files with three links each, either command took 6 to 8 s, where `du` took 5 s. It
+On a million files with three links each, `survey` or `free` took 6 to 8 s, where `du` took 5 s. It
 needs about 160 bytes of memory for each file, and more for each link that it names. An entry costs
 more the deeper it is, up to the limit: a chain of 100,000 folders took under a second.
+
+A plan takes about as long as `free` without its search, for 30 backups of 100,000 files or for
+10,000 small folders. It needs about 250 bytes for each file, and 16 for each link.
 
 ## What's proved, and what's tested
 The walk (src/walk.stet) turns the disk into steps: a folder entered or left, a link met, or
@@ -108,14 +136,15 @@ folder which the walk has closed is opened again before it's used.
 The rest is only tested: that the walk meets each link once and in the right folder, notices what's
 unreadable or gone and leaves out mounts, that all its steps are passed on, and the spelling of
 paths, the printing, warnings and exit codes. The tests:
-- compare both commands with a plain model, on generated trees, also when listings repeat names
-- fail each call of a survey, of a selection's walk and of the search in turn
+- compare each command with a plain model, on generated trees, also when listings repeat names
+- fail each call of a survey, of a selection's walk, of the search and of a plan in turn
 - move or add a link, or move a folder, before each of a command's file operations in turn
 - change a file's links during a walk, even within one tick of the disk's clock
 - rename, remove and replace folders during a walk, and expect each subfolder or a mark
 - try every layout of three nested mounts
 - try chains of folders that end on either side of the limit, and far past it
-- delete random selections from a real disk to see what survives, and write to a full device
+- delete random selections and plans from a real disk to see what survives, and write to a full device
+- time a plan for 10,000 folders against `free`
 
 Bind mounts are tested only against a made-up mount table. A coarse clock, a repeated name, changes
 during a walk and a missing /proc are tested only on a simulated disk.
