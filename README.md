@@ -120,6 +120,15 @@ Proved of `free` (src/removal.stet):
   that it has outside the selection. That the search looks everywhere it should, and that the names
   are the right ones, are only tested.
 
+Proved of `plan --need` (src/choice.stet), given the files that each folder's walk met and which
+folder it found inside which:
+- The folders that are left free at least SIZE, and without any one of them they'd free less.
+- A folder that's inside one that's removed counts as removed with it, and not in its own right. No
+  other dropped folder counts.
+
+That the walks are recorded rightly, that it stops at the first folder that's enough and drops from
+the last one back, the rows and their marks, and the reading of SIZE are only tested.
+
 Proved of parts of the walk: the function that turns the system's metadata into a link gives the
 allocated blocks as its size, and one walker never records a folder as entered twice, going by its
 device and inode. That the function gets the right metadata, that a selection uses one walker, and
@@ -130,8 +139,9 @@ Proved of the limit (src/descent.stet): the walk never goes into a folder that's
 count of levels and bytes. That it counts those rightly, goes into every other folder and marks the
 one that it stops at are only tested.
 
-Checked at run time: that a survey's walk never leaves more folders than it entered, and that a
-folder which the walk has closed is opened again before it's used.
+Checked at run time: that a survey's walk never leaves more folders than it entered, that a
+folder which the walk has closed is opened again before it's used, and that a plan's folder is only
+ever found inside a later one.
 
 The rest is only tested: that the walk meets each link once and in the right folder, notices what's
 unreadable or gone and leaves out mounts, that all its steps are passed on, and the spelling of

@@ -1,4 +1,6 @@
 // Decides which of the folders that were taken can be spared, from what their walks met.
+part lemmas/choice
+
 import ./tally { FileId, Tally }
 
 // What the walk of one named folder met. That leaves out the folders that earlier walks entered.
@@ -16,7 +18,36 @@ pub fn Part.top(self) -> FileId? { @files.first() }
 // its own number if its folder is still to be named.
 pub type Choice = List<Size?>
 
-pub fn all_of(parts: [Part]) -> Choice { List.filled_by(parts.size, number => number) }
+// Whether a part that's spared has a link to the file.
+spec fn survives(file: FileId, parts: [Part], choice: [Size?]) -> Bool {
+  any number in 0..parts.size {
+    number < choice.size and choice[number] is none and parts[number].files.has(file)
+  }
+}
+
+// The space of the files that all the parts together would free, and that no spared part keeps.
+pub spec fn freed_by(choice: [Size?], parts: [Part], whole: Tally) -> Int {
+  whole.files.entry_list().sum(entry => {
+    is_freed = entry.value.is_private() and not survives(entry.key, parts, choice)
+    if is_freed { entry.value.status.bytes } else { 0 }
+  })
+}
+
+// Whether the part goes with its outer one, if that's removed. If not, it's named or spared.
+pub spec fn follows_outer(number: Int, parts: [Part], choice: [Size?]) -> Bool {
+  if not (0 <= number < parts.size and choice.size == parts.size) { return false }
+  if parts[number].outer is some(outer) and outer < choice.size and choice[outer] is not none {
+    choice[number] == choice[outer]
+  } else {
+    choice[number] is none or choice[number] == number
+  }
+}
+
+pub fn all_of(parts: [Part]) -> Choice {
+  claim result.size == parts.size and every number in 0..parts.size { result[number] == number }
+
+  List.filled_by(parts.size, number => number)
+}
 
 // Goes from the last part to the first, and drops each that `need` can do without. `whole` is the
 // tally of them all.
@@ -24,15 +55,47 @@ pub fn all_of(parts: [Part]) -> Choice { List.filled_by(parts.size, number => nu
 // The parts inside a folder come before it. So dropping it spares only its own part, and no part's
 // files have to be looked at twice.
 pub fn drop_spare(parts: [Part], whole: Tally, need: Int) -> Choice {
+  proved require whole.totals.private >= need
+  require every number, part in parts {
+    if part.outer is some(outer) { number < outer < parts.size }
+  }
+
+  // What's removed frees enough, and wouldn't without any one of the folders that are named.
+  claim result.size == parts.size and freed_by(result, parts, whole) >= need
+  claim every number in 0..parts.size {
+    if result[number] == number {
+      freed_by(result.with_item_at(number, none), parts, whole) < need
+    }
+  }
+
+  // A part counts only if its folder is named, or is inside one that counts, and is then not named.
+  claim every number in 0..parts.size { follows_outer(number, parts, result) }
+
   var choice = all_of(parts), freed = whole.totals.private, spared = Set<FileId>()
+  proof nothing_spared(choice, parts, whole)
   for number, part in reverse parts {
+    invariant choice.size == parts.size and every i in 0..number { choice[i] == i }
+    invariant every i, removed_with in choice {
+      if removed_with is some(named) { named >= i }
+    }
+
+    invariant freed == freed_by(choice, parts, whole) and freed >= need
+    invariant is_spared_by(spared, choice, parts, whole)
+    invariant every i in number..parts.size { follows_outer(i, parts, choice) }
+    invariant every i in number..parts.size {
+      if choice[i] == i { freed_by(choice.with_item_at(i, none), parts, whole) < need }
+    }
+
     if part.outer is some(outer) and choice[outer] is some(named) {
+      proof counted_elsewhere(choice, number, named, spared, parts, whole)
       choice[number] = named
       continue
     }
 
     (files, bytes) = freed_among(part.files, whole, spared)
+    proof cost_of_sparing(choice, number, spared, files, parts, whole)
     if freed - bytes >= need {
+      proof sparing_never_frees_more(choice, number, parts, whole)
       choice[number] = none
       freed -= bytes
       spared.add_all(files)
@@ -44,10 +107,18 @@ pub fn drop_spare(parts: [Part], whole: Tally, need: Int) -> Choice {
 
 // Returns those of the files that would still be freed, and their space.
 fn freed_among(files: [FileId], whole: Tally, spared: Set<FileId>) -> (Set<FileId>, i128) {
+  claim is_freed_among(result.0, files, whole, spared) and result.1 == space_of(result.0, whole)
+
   var freed = Set<FileId>(), bytes: i128 = 0
-  for file in files {
+  for at, file in files {
+    invariant is_freed_among(freed, files[..at], whole, spared) and bytes == space_of(freed, whole)
+
     held = whole.files[file]
-    if held.is_private() and not spared.has(file) and freed.add(file) { bytes += held.status.bytes }
+    spec before = freed
+    if held.is_private() and not spared.has(file) and freed.add(file) {
+      proof one_more_file(before, freed, file, whole)
+      bytes += held.status.bytes
+    }
   }
 
   (freed, bytes)

@@ -53,6 +53,9 @@ pub fn plan(folders: [Path], needed: Need? = none) -> Plan {
 }
 
 fn verdict_on(freed: i128, needed: Need?) -> Verdict {
+  claim (result is :enough) == (needed is some(size) and freed >= size)
+  claim if result is :short_by(missing) { missing > 0 and needed == freed + missing }
+
   bytes = needed else return :no_need
   if freed >= bytes { :enough } else { :short_by(bytes - freed) }
 }
