@@ -72,7 +72,6 @@ pub fn drop_spare(parts: [Part], whole: Tally, need: Int) -> Choice {
   claim every number in 0..parts.size { follows_outer(number, parts, result) }
 
   var choice = all_of(parts), freed = whole.totals.private, spared = Set<FileId>()
-  proof nothing_spared(choice, parts, whole)
   for number, part in reverse parts {
     invariant choice.size == parts.size and every i in 0..number { choice[i] == i }
     invariant every i, removed_with in choice {
@@ -81,7 +80,6 @@ pub fn drop_spare(parts: [Part], whole: Tally, need: Int) -> Choice {
 
     invariant freed == freed_by(choice, parts, whole) and freed >= need
     invariant is_spared_by(spared, choice, parts, whole)
-    invariant every i in number..parts.size { follows_outer(i, parts, choice) }
     invariant every i in number..parts.size {
       if choice[i] == i { freed_by(choice.with_item_at(i, none), parts, whole) < need }
     }

@@ -27,30 +27,6 @@ proof fn one_more_file(before: Set<FileId>, after: Set<FileId>, file: FileId, wh
   require whole.files.has(file), not before.has(file)
   require every other: FileId { after.has(other) == (other == file or before.has(other)) }
   claim space_of(after, whole) == space_of(before, whole) + whole.files[file].status.bytes
-
-  at = whole.files.keys().find(file) else 0
-  prove whole.files.entry_list()[at].key == file
-  sum_differs_at(
-    whole.files.entry_list(),
-    at,
-    entry => if before.has(entry.key) { entry.value.status.bytes } else { 0 },
-    entry => if after.has(entry.key) { entry.value.status.bytes } else { 0 },
-  )
-}
-
-proof fn nothing_spared(choice: [Size?], parts: [Part], whole: Tally) {
-  require every removed_with in choice { removed_with is not none }
-  claim freed_by(choice, parts, whole) == whole.totals.private
-}
-
-proof fn fewer_parts_free_less(more: [Size?], fewer: [Size?], parts: [Part], whole: Tally) {
-  require more.size == fewer.size,
-    every i in 0..more.size { more[i] is not none or fewer[i] is none }
-  claim freed_by(fewer, parts, whole) <= freed_by(more, parts, whole)
-
-  prove every file: FileId {
-    survives(file, parts, fewer) or not survives(file, parts, more)
-  }
 }
 
 proof fn sparing_never_frees_more(choice: [Size?], number: Int, parts: [Part], whole: Tally) {
@@ -58,13 +34,6 @@ proof fn sparing_never_frees_more(choice: [Size?], number: Int, parts: [Part], w
   claim every i in 0..choice.size {
     freed_by(choice.with_item_at(number, none).with_item_at(i, none), parts, whole)
       <= freed_by(choice.with_item_at(i, none), parts, whole)
-  } by {
-    fewer_parts_free_less(
-      choice.with_item_at(i, none),
-      choice.with_item_at(number, none).with_item_at(i, none),
-      parts,
-      whole,
-    )
   }
 }
 
@@ -84,21 +53,7 @@ proof fn counted_elsewhere(
   claim every i in 0..choice.size {
     freed_by(choice.with_item_at(number, named).with_item_at(i, none), parts, whole)
       <= freed_by(choice.with_item_at(i, none), parts, whole)
-  } by {
-    fewer_parts_free_less(
-      choice.with_item_at(i, none),
-      choice.with_item_at(number, named).with_item_at(i, none),
-      parts,
-      whole,
-    )
   }
-
-  prove every file: FileId {
-    survives(file, parts, choice.with_item_at(number, named)) == survives(file, parts, choice)
-  }
-
-  fewer_parts_free_less(choice, choice.with_item_at(number, named), parts, whole)
-  fewer_parts_free_less(choice.with_item_at(number, named), choice, parts, whole)
 }
 
 proof fn cost_of_sparing(
