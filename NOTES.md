@@ -30,17 +30,17 @@ None.
 - A mount point inside a folder is left out of its totals, with a line on standard error, and
   doesn't make them incomplete, even if it can't be examined. That covers bind mounts of files, and
   folders on another device, such as Btrfs subvolumes. To count one, name it too.
-- If the mount table is missing or may not be read, only a folder on another device shows as a mount.
-  One line on standard error warns of that, and the output and exit code are as usual. If the table
-  is damaged, or fails in another way, the command is refused with exit code 2.
+- If the mount table is missing or may not be read, only a folder on another device shows as a
+  mount. One line on standard error warns of that, and the output and exit code are as usual. If the
+  table is damaged, or fails in another way, the command is refused with exit code 2.
 - The search does go into a mounted folder, if it's on the disk of a file that's being looked for.
   It gets there even through other disks or the selection, if /proc lists the mount.
 - An entry that can't be examined is named on standard error, gets no row, and makes totals
   incomplete. That includes a listed folder that's gone when the walk reaches it, even if something
   else has taken its name. Anything else that vanishes is left out quietly, unless the disk lists no
   kinds and it went before the walk could tell that it wasn't a folder.
-- In a tree over 64 levels deep, a folder that's moved while the walk is far below it may be given up
-  on halfway. It's named and marked.
+- In a tree over 64 levels deep, a folder that's moved while the walk is far below it may be given
+  up on halfway. It's named and marked.
 - A mount point that's too deep is left out like any other, with no mark.
 - Where the folders that I name overlap, depth counts from the first whose walk gets there. So to
   reach further down, name the deeper one first.
@@ -48,14 +48,14 @@ None.
   shared, and makes the totals that include both meetings incomplete.
 - The walk waits up to 25 ms at a file with several links that has only just changed, or a second on
   a disk whose times are whole seconds, so that a further change would show.
-- If a kept file has changed by the time the search meets it, the totals stand and it's still listed,
-  but standard error says that it may have other links.
+- If a kept file has changed by the time the search meets it, the totals stand and it's still
+  listed, but standard error says that it may have other links.
 - Kept files are listed largest first, each under the first of its names in the selection.
 - What the search can't read is reported only if a link is still missing at the end. A link that's
   just outside the searched folders gets a hint on standard error, and the exit code stays 0.
-- In a plan, one folder is inside another only if the other's walk gets to it. So one that's behind a
-  mount point or an unreadable folder can stay beside the folder above it. What the inner one's walk
-  counted still counts when it's dropped, even if that's too deep from the outer one.
+- In a plan, one folder is inside another only if the other's walk gets to it. So one that's behind
+  a mount point or an unreadable folder can stay beside the folder above it. What the inner one's
+  walk counted still counts when it's dropped, even if that's too deep from the outer one.
 - A plan warns of a mount point in any folder that it walked, unless the mount has a row of its own.
   So it does warn of one that I named and it dropped.
 - If a folder is moved from one that a plan has walked to one that it hasn't yet, it counts where it

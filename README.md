@@ -64,7 +64,8 @@ Every command takes `--bytes`, for exact sizes. A total that includes an unreada
 `incomplete`. The exit code is 0 for a full answer, 2 for a wrong argument, and 3 if output was
 lost. Otherwise it's 4 if a plan frees too little. It's 1 if a total is incomplete, a plan met
 trouble in a folder that it dropped, a kept file changed during the search or the search couldn't
-read somewhere that a missing link may be. A closed pipe, as with `| head`, ends it quietly with 141.
+read somewhere that a missing link may be. A closed pipe, as with `| head`, ends it quietly with
+141.
 
 A folder that's renamed or removed after it was listed, and before the walk reaches it, gets no row.
 Standard error names it, and every total above it is marked.
@@ -135,9 +136,9 @@ device and inode. That the function gets the right metadata, that a selection us
 that it skips what's in such a folder are only tested. The compiler also checks that the program
 uses no call that changes a file.
 
-Proved of the limit (src/descent.stet): the walk never goes into a folder that's too deep, by its own
-count of levels and bytes. That it counts those rightly, goes into every other folder and marks the
-one that it stops at are only tested.
+Proved of the limit (src/descent.stet): the walk never goes into a folder that's too deep, by its
+own count of levels and bytes. That it counts those rightly, goes into every other folder and marks
+the one that it stops at are only tested.
 
 Checked at run time: that a survey's walk never leaves more folders than it entered, that a
 folder which the walk has closed is opened again before it's used, and that a plan's folder is only
@@ -153,7 +154,8 @@ paths, the printing, warnings and exit codes. The tests:
 - rename, remove and replace folders during a walk, and expect each subfolder or a mark
 - try every layout of three nested mounts
 - try chains of folders that end on either side of the limit, and far past it
-- delete random selections and plans from a real disk to see what survives, and write to a full device
+- delete random selections and plans from a real disk to see what survives, and write to a full
+  device
 - time a plan for 10,000 folders against `free`
 
 Bind mounts are tested only against a made-up mount table. A coarse clock, a repeated name, changes
