@@ -1,7 +1,7 @@
 // Finds mount points from the kernel's table. A device number can't show them all: a bind mount may
 // be on the same device, and one of a file looks just like a link that the file doesn't have.
 import io
-import system
+import system { FsError, OpenFile }
 import unix { FileInfo }
 
 // `parent` is the id of the mount that this one is attached to.
@@ -23,16 +23,25 @@ pub fn MountTable.read() -> MountTable {
   parse(text) else fail io.error(path, :invalid)
 }
 
+// Where the kernel says that an open file or folder is, in the table's terms.
+pub type Location = known(real_path: List<u8>, mount_id: Int?) | unknown(FsError)
+
+pub fn locate(handle: OpenFile) -> Location {
+  real_path = match FileInfo.real_path_of(handle) {
+    :ok(path) => system.raw_name_bytes(path)
+    :failed(reason) => return :unknown(reason)
+  }
+
+  :known(real_path, if FileInfo.id_of(handle) is :ok(identity) { identity.mount } else { none })
+}
+
 // Returns the mount points below `top`, as paths from there.
 pub fn MountTable.points_below(self, top: io.Folder) -> Set<List<u8>> {
   if @mounts.is_empty() { return Set() }
-  real_path = match FileInfo.real_path_of(top.handle) {
-    :ok(path) => system.raw_name_bytes(path)
-    :failed(reason) => fail top.error("", reason)
+  match locate(top.handle) {
+    :known(real_path, mount_id) => @points_inside(real_path, mount_id)
+    :unknown(reason) => fail top.error("", reason)
   }
-
-  mount_id = if FileInfo.id_of(top.handle) is :ok(identity) { identity.mount } else { none }
-  @points_inside(real_path, mount_id)
 }
 
 // The table also has mounts that later ones have covered. The folder's own mount tells them apart,

@@ -186,7 +186,7 @@ fn Walker.examine_file<E>(
   visit: fn(Step) fails E,
 ) {
   // A file that was removed since the listing holds no space.
-  metadata = settled_metadata_of(descent, path.name) else return
+  metadata = settled_metadata(() => descent.metadata_of(path.name)) else return
   if metadata.kind is :folder { fail failure_at(path, :changed) }
 
   // Its device says nothing, since an overlay gives each file that of the layer it's in.
@@ -263,14 +263,14 @@ fn failure_at(path: Trail, reason: FsError) -> io.Error { io.Error { path: path.
 // A link that's renamed and met again is noticed by its file's time of change. But a second change
 // in the same tick leaves that time alone. So this waits out the tick, and sees that the link is
 // still here. It returns the first metadata, which then differs from any later if the file changed.
-fn settled_metadata_of(descent: Descent, name: Str) -> Metadata? {
+pub fn settled_metadata(look_up: fn() -> Metadata? fails io.Error) -> Metadata? {
   asked_at = Clock.now()
-  metadata = try descent.metadata_of(name)
+  metadata = try look_up()
   if metadata.kind is :folder or metadata.links <= 1 { return metadata }
 
   wait = wait_to_settle(metadata.changed, asked_at) else return metadata
   _ = tasks.sleep(wait)
-  if id_of(try descent.metadata_of(name)) == id_of(metadata) { metadata } else { none }
+  if id_of(try look_up()) == id_of(metadata) { metadata } else { none }
 }
 
 // Returns none if the tick of `changed` is over. So it does for a time far ahead, which is by some
@@ -315,7 +315,7 @@ fn Bounds.is_in_table(self, relative_path: [u8]) -> Bool {
 }
 
 // Returns none if the file system reports an impossible number of blocks.
-fn link_of(metadata: Metadata) -> Link? {
+pub fn link_of(metadata: Metadata) -> Link? {
   // A size is the blocks that are allocated, whatever the file's length.
   claim (result is not none) == (0 <= metadata.blocks * 512 <= Int.max_value())
   claim if result is some(link) { link.status.bytes == metadata.blocks * 512 }

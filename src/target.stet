@@ -1,0 +1,75 @@
+// Finds out what an argument of `free` or `plan` stands for, or refuses it.
+import file_details
+import io
+import system { OpenFile }
+import unix { FileInfo, Metadata }
+import ./descent { id_of }
+import ./mounts { Location, locate }
+import ./tally { FileId, Link }
+import ./walk { link_of, settled_metadata }
+
+// Something to remove.
+pub type Target = folder(Path) | file(NamedFile)
+
+pub data NamedFile {
+  path: Text,  // as the user gave it
+  slot: Slot,
+  link: Link,
+  location: Location,
+}
+
+// One name in one folder, which is what `rm` removes. A path can't stand for that, since many lead
+// to it, and nor can the file's identity, which its other links share.
+pub data Slot { folder: FileId, name: List<u8> }
+
+pub fn examine(path: Path) -> Target {
+  metadata = file_details.metadata(path, follow: false) else fail io.error(path, :missing)
+  match metadata.kind {
+    :folder => :folder(path)
+
+    // Some calls spell the path in their own way when they fail.
+    :file => :file(examine_file(path) catch e { fail io.error(path, e.reason) })
+
+    // Removing a symbolic link frees nothing of what it leads to, so it can't stand for that.
+    :link => fail io.error(path, :link)
+    else => fail io.error(path, :not_file)
+  }
+}
+
+fn examine_file(path: Path) -> NamedFile {
+  if path.display().ends_with("/") { fail io.error(path, :not_folder) }
+  given_name = path.name() else fail io.error(path, :changed)  // It ends in . or .. after all.
+
+  // This handle is good for the one name, and can't list the folder.
+  parent = match FileInfo.open_parent(path, :read) {
+    :ok(handle) => handle
+    :failed(reason) => fail io.error(path, reason)
+  }
+
+  folder = file_details.metadata_of(parent)
+  metadata = settled_metadata(() => metadata_in(parent, path)) else fail io.error(path, :missing)
+  link = link_of(metadata) else fail io.error(path, :too_large)
+
+  // This is what refuses a file that may not be read, though none of it is.
+  file = file_details.open_regular_file(path)
+  if id_of(file_details.metadata_of(file)) != link.file { fail io.error(path, :changed) }
+
+  // A disk that ignores case has several spellings of one name.
+  location = locate(file.handle)
+  name = if location is :known(real_path, _) and real_path.cut_last('/') is (_, some(last)) {
+    copy last
+  } else {
+    given_name.bytes
+  }
+
+  NamedFile { path: path.display(), slot: Slot { folder: id_of(folder), name }, link, location }
+}
+
+// Looks up the path's last name in `parent`, whatever has become of the folders above it.
+fn metadata_in(parent: OpenFile, path: Path) -> Metadata? {
+  match FileInfo.stat(:in_parent(parent.id(), path), follow: false) {
+    :ok(metadata) => metadata
+    :failed(:missing) => none
+    :failed(reason) => fail io.error(path, reason)
+  }
+}
