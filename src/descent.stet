@@ -52,6 +52,8 @@ pub fn Descent.depth(self) -> Size { @levels.size - 1 }
 
 pub fn Descent.path(self) -> Frozen<Trail> { @levels[@depth()].path }
 
+pub fn Descent.folder_id(self) -> FileId { @levels[@depth()].id }
+
 // Returns none when the current folder has no more. Fails if the folder can't be found again, and
 // then its other entries are dropped.
 pub fn Descent.next_entry(edit self) -> Entry? {

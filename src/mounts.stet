@@ -44,6 +44,16 @@ pub fn MountTable.points_below(self, top: io.Folder) -> Set<List<u8>> {
   }
 }
 
+// Whether the file at `location` is mounted there. Fails with the reason if that can't be told.
+pub fn MountTable.has_point(self, location: Location) -> Bool {
+  if @mounts.is_empty() { return false }
+  match location {
+    :known(real_path, mount_id) =>
+      @mounts.any(mount => mount.point == real_path and (mount_id is none or mount_id == mount.id))
+    :unknown(reason) => fail reason
+  }
+}
+
 // The table also has mounts that later ones have covered. The folder's own mount tells them apart,
 // if the kernel is new enough to give it.
 fn MountTable.points_inside(self, folder: [u8], mount_id: Int?) -> Set<List<u8>> {

@@ -23,6 +23,13 @@ test "a covered mount is ignored, if the folder's own mount is known" {
   expect points("/srv2", none) == ["covered"]
 }
 
+test "a file is a mount point only if the table has its path, and its mount if that's known" {
+  mounts = parse(sample) else panic("the sample is well formed")
+  expect mounts.has_point(:known(copy "/srv/jail/hosts".bytes, each<Int?>(21, none)))
+  expect not mounts.has_point(:known(copy "/etc/hosts".bytes, 20))
+  expect not mounts.has_point(:known(copy "/srv2/covered".bytes, 24))
+}
+
 test "a damaged table is refused" {
   expect parse("20 1 8:1 /\n") is none and parse("20 x 8:1 / / rw\n") is none
 }

@@ -4,7 +4,7 @@ import ./choice { Choice, Part, all_of, drop_spare }
 import ./need { Need }
 import ./removal { Selection, check_selectable }
 import ./tally { FileId, Link, Status, Tally, Totals }
-import ./walk { Problem, Step, Walker }
+import ./walk { Problem, Step, Top, Walker }
 
 // The totals are those of this folder together with the rows above it.
 pub data Row { path: Text, adds: i128, totals: Totals }
@@ -73,7 +73,7 @@ fn counted_tops(parts: [Part], chosen: Choice) -> Set<FileId> {
 type Taken {
   selection: Selection = Selection.new(),
   parts: List<Part> = [],
-  outermost: Map<FileId, Size> = Map(),  // the parts that no later walk came to, by their folders
+  outermost: Map<Top, Size> = Map(),  // the parts that no later walk came to
   problems: List<Problem> = [],
 }
 
@@ -84,7 +84,7 @@ fn Taken.add(edit self, folder: Path, edit walker: Walker) {
   @problems.append(walker.take_problems())
 
   for overlap in walker.take_overlaps() {
-    if @outermost.swap_remove(overlap.folder) is some(inner) {
+    if @outermost.swap_remove(overlap.inner) is some(inner) {
       @parts[inner].outer = number
     } else {
       // It was moved here from another part. This one has to be marked, in case that's dropped.
@@ -93,7 +93,7 @@ fn Taken.add(edit self, folder: Path, edit walker: Walker) {
     }
   }
 
-  if @parts[number].top() is some(top) { @outermost[top] = number }
+  if @parts[number].top() is some(top) { @outermost[Top.folder(top)] = number }
 }
 
 fn Taken.take_step(edit self, step: Step) {

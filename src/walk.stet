@@ -1,4 +1,4 @@
-// Walks folders on the disk, and reports each link in them once, even if the folders overlap.
+// Walks folders and named files, and reports each link among them once, even if they overlap.
 // Symbolic links aren't followed, and mount points are left out.
 import file_details
 import io
@@ -8,13 +8,14 @@ import unix { Metadata }
 import ./descent { Descent, Entry, id_of }
 import ./mounts { MountTable }
 import ./tally { ByteCount, FileId, Link, Status, Tally }
+import ./target { NamedFile, Slot, Target }
 import ./trail { Trail }
 
 const block_bytes = 512   // the unit of st_blocks, on every file system
 const kernel_tick = 25ms  // The clock for file times moves every 10 ms at worst, and may be late.
 
 // Each `enter` is matched by a `leave`, and the steps between them belong to that folder. A path
-// begins with the top folder, spelled as the user gave it.
+// begins with the top folder, spelled as the user gave it. A named file's step is in no folder.
 pub type Step =
   | enter(path: Trail, own_blocks: Link)
   | file(path: Trail, link: Link)  // anything that isn't a folder
@@ -40,8 +41,11 @@ pub spec fn is_tally_of(tally: Tally, steps: [Step]) -> Bool {
 pub type Reason = failed(FsError) | too_deep
 pub data Problem { path: Text, reason: Reason }
 
-// A subfolder that a walk passed over, because an earlier walk had entered it.
-pub data Overlap { path: Trail, folder: FileId }
+// What a walk can begin at.
+pub type Top = folder(FileId) | file(Slot)
+
+// A subfolder or a named file that a walk passed over, because an earlier walk had met it.
+pub data Overlap { path: Trail, inner: Top }
 
 pub type Walker {
   pub readonly problems: List<Problem> = [],
@@ -52,9 +56,22 @@ pub type Walker {
   overlaps: List<Overlap> = [],
   walk_number: Int = 0,
   visited: Map<FileId, Int> = Map(),  // the number of the walk that entered each folder
+  named_files: Map<Slot, Text>,       // as the user first spelled each
+  met_files: Set<Slot> = Set(),       // those of them that have been reported
 }
 
-pub fn Walker.new() -> Walker { Walker { mounts: MountTable.read() } }
+// It has to know the named files from the start, since a folder's walk may get to one first. That a
+// folder was entered wouldn't tell, as it may have been unreadable.
+pub fn Walker.new(targets: [Target] = []) -> Walker {
+  var named_files = Map<Slot, Text>()
+  for target in targets {
+    if target is :file(file) and not named_files.has(file.slot) {
+      named_files[file.slot] = file.path
+    }
+  }
+
+  Walker { mounts: MountTable.read(), named_files }
+}
 
 // If there's one, then only a folder on another device is known for a mount point.
 pub fn Walker.mount_table_failure(self) -> io.Error? { @mounts.failure }
@@ -64,11 +81,14 @@ pub fn Walker.mounts_left_out(self) -> List<Text> { @mounts_left_out_of(@tops) }
 
 // The same, if only the walks of the `counted` folders go into the totals.
 pub fn Walker.mounts_left_out_of(self, counted: Set<FileId>) -> List<Text> {
-  @mount_points.filter_map(((id, path)) => if id is some(top) and counted.has(top) {
+  paths = @mount_points.filter_map(((id, path)) => if id is some(top) and counted.has(top) {
     none
   } else {
     path
   })
+
+  // A file may have been both named and passed by.
+  Set.of(paths).map(path => copy path)
 }
 
 // The mount points below `top` that have a wanted disk. A walk of `top` misses those that lie
@@ -104,8 +124,39 @@ pub fn Walker.take_problems(edit self) -> List<Problem> { replace(edit @problems
 // Returns the overlaps so far, and forgets them.
 pub fn Walker.take_overlaps(edit self) -> List<Overlap> { replace(edit @overlaps, []) }
 
-// Walks `top`, apart from the folders that this walker has already been through. Fails if `top`
-// isn't a folder. What can't be read is a step and a problem, and not a failure.
+// Walks one of the targets that this walker was made with.
+pub fn Walker.walk_target<E>(edit self, target: Target, visit: fn(Step) fails E) {
+  match target {
+    :folder(top) => @walk(top, visit)
+    :file(file) => @walk_file(file, visit)
+  }
+}
+
+fn Walker.walk_file<E>(edit self, file: NamedFile, visit: fn(Step) fails E) {
+  is_mount_point = @mounts.has_point(file.location) catch reason {
+    return @report(Trail.top(file.path), :failed(reason), visit)
+  }
+
+  if is_mount_point {
+    @mount_points.push((file.link.file, file.path))
+  } else if not @met_files.has(file.slot) {
+    @meet_named(file.slot, file.link, visit)
+  }
+}
+
+fn Walker.meet_named<E>(edit self, slot: Slot, link: Link, visit: fn(Step) fails E) {
+  // No named file is reported twice, however often it's named, and whichever folders are walked.
+  proved require not @met_files.has(slot)
+  claim every other: Slot {
+    @met_files.has(other) == (other == slot or (old @met_files).has(other))
+  }
+
+  _ = @met_files.add(slot)
+  visit(:file(Trail.top(@named_files[slot]), link))
+}
+
+// Walks `top`, apart from the folders and named files that this walker has already met. Fails if
+// `top` isn't a folder. What can't be read is a step and a problem, and not a failure.
 pub fn Walker.walk<E>(edit self, top: Path, visit: fn(Step) fails E) {
   // A later walk still knows every folder that an earlier one entered.
   claim every folder, _ in old @visited { @visited.has(folder) }
@@ -196,7 +247,19 @@ fn Walker.examine_file<E>(
   }
 
   link = link_of(metadata) else fail failure_at(path, :too_large)
-  visit(:file(path, link))
+  slot = @named_slot(descent.folder_id(), path.name) else return visit(:file(path, link))
+  if @met_files.has(slot) {
+    @overlaps.push(Overlap { path, inner: :file(slot) })
+  } else {
+    @meet_named(slot, link, visit)
+  }
+}
+
+// Returns none unless the user named this entry.
+fn Walker.named_slot(self, folder: FileId, name: Str) -> Slot? {
+  if @named_files.is_empty() { return none }
+  slot = Slot { folder, name: system.raw_name_bytes(name) }
+  if @named_files.has(slot) { slot } else { none }
 }
 
 // Enters the folder that was listed as `id`. Fails if that has gone, since it may have been renamed
@@ -219,7 +282,7 @@ fn Walker.examine_folder<E>(
     // One walk meets a folder twice if it was moved meanwhile, or by a bind mount of a wanted disk.
     // A search has seen its links either way.
     if earlier_walk == @walk_number and not @is_wanted(id) { fail failure_at(path, :changed) }
-    if earlier_walk != @walk_number { @overlaps.push(Overlap { path, folder: id }) }
+    if earlier_walk != @walk_number { @overlaps.push(Overlap { path, inner: :folder(id) }) }
     return
   }
 

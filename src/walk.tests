@@ -1,6 +1,7 @@
 import system { FakeDisk }
 import unix { FileIdentity }
 import ./disks { at, make_file }
+import ./target { examine }
 
 with Fs, Disk, FileInfo, FileControl = FakeDisk.new()
 
@@ -266,4 +267,48 @@ test "a tree that was just made is walked in full, with one short wait" {
   var walker = Walker.new()
   started = Clock.now()
   expect walker.steps("t").count("=512x2") == 20 and Clock.now() - started < 100ms
+}
+
+// The steps of each target in turn, and the walker that took them.
+fn steps_of(paths: [Path]) -> (List<Text>, Walker) {
+  targets = paths.map(path => examine(path))
+  var walker = Walker.new(targets)
+  all_steps = targets.map(target => {
+    var steps = List<Text>()
+    walker.walk_target(target, step => steps.push(describe(step)))
+    steps.join(" ")
+  })
+
+  (all_steps, walker)
+}
+
+test "a named file is met once, in my first spelling, before or after its folder" {
+  make_file(1, ["t/f", "t/g"])
+  expect steps_of(["./t/f", "t/f", "t/g"]).0 == ["./t/f=512x2", "", "t/g=512x2"]
+  expect steps_of(["t", "./t/g", "t//g"]).0 == ["t( t/f=512x2 ./t/g=512x2 )", "", ""]
+
+  (steps, walker) = steps_of(["./t/g", "t"])
+  expect steps == ["./t/g=512x2", "t( t/f=512x2 )"]
+  expect walker.overlaps.map(overlap => overlap.path.text()) == ["t/g"]
+}
+
+test "a named file is met even if its folder's walk couldn't get to it" {
+  make_file(1, ["t/f"])
+  file_details.chmod("t", 0o100)
+  expect steps_of(["t", "t/f"]).0 == ["t( ? )", "t/f=512x1"]
+}
+
+test "a named file that's a mount point is left out, with one warning" {
+  make_file(1, ["t/hosts"])
+  Fs.write_file("/proc/self/mountinfo", "3 1 8:1 /etc/hosts /here/t/hosts rw\n")
+  (steps, walker) = steps_of(["t/hosts", "t", "t/hosts"])
+  expect steps == ["", "t( )", ""] and walker.mounts_left_out() == ["t/hosts"]
+}
+
+test "nor is it counted if that can't be told" {
+  make_file(1, ["f"])
+  Fs.write_file("/proc/self/mountinfo", "2 1 8:1 /x /elsewhere rw\n")
+  FileInfo.real_path_of.answer_next(:failed(:other))
+  (steps, walker) = steps_of(["f"])
+  expect steps == ["?"] and walker.problems == [Problem { path: "f", reason: :failed(:other) }]
 }
