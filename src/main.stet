@@ -19,7 +19,7 @@ data Options {
 
 type Command =
   | survey(SurveyOptions)  // show each folder's private and shared space
-  | free(FreeOptions)      // show what removing some folders together would free
+  | free(FreeOptions)      // show what removing some folders or files together would free
   | plan(PlanOptions)      // show what folders would free in turn, and which must go for a size
 
 data SurveyOptions {
@@ -28,21 +28,21 @@ data SurveyOptions {
 }
 
 data FreeOptions {
-  folders: Folders,        // the selection, which is only looked at
+  paths: Paths,            // the folders and files to remove. They're only looked at.
   search: List<cli.File>,  // where to look for the other links, by default the current folder
 }
 
 data PlanOptions {
-  folders: Folders,  // the most dispensable first. They're only looked at.
+  folders: Paths,  // the most dispensable first. They're only looked at.
   // choose folders that free this much: bytes, or a size such as 500M or 1.5GiB
   need: cli.AnyText?,
 }
 
-type Folders = List<cli.File> where it.size > 0
+type Paths = List<cli.File> where it.size > 0
 
 Options is cli.Cli { bytes as "-b --bytes", command as "COMMAND" }
 SurveyOptions is cli.Cli { folder as "FOLDER", depth as "-d --depth N" }
-FreeOptions is cli.Cli { folders as "FOLDER", search as "-s --search FOLDER" }
+FreeOptions is cli.Cli { paths as "PATH", search as "-s --search FOLDER" }
 PlanOptions is cli.Cli { folders as "FOLDER", need as "--need SIZE" }
 
 table Outcome | exit_code: u8 {
@@ -111,7 +111,7 @@ fn run_survey(options: SurveyOptions, units: Units) -> Outcome {
 }
 
 fn run_free(options: FreeOptions, units: Units) -> Outcome {
-  selected = options.folders.map(folder => folder.path())
+  selected = options.paths.map(named => named.path())
   searched: List<Path> = if options.search.is_empty() {
     ["."]
   } else {

@@ -48,6 +48,17 @@ fn make_plan_trees() {
   for number in 0..6 { make_file(4096, ["c d/f{number}"]) }
 }
 
+// Some single files to name, and some things that can't be named.
+fn make_loose_files() {
+  make_file(40_960, ["mon/v", "tue/v"])
+  for name in ["a/f", "a/g", "b/f", "f", "secret"] { make_file(4096, [name]) }
+  make_file(0, ["a/empty"])
+  make_file(8192, ["c d.tar"])
+  file_details.make_symlink("f", "latest")
+  file_details.make_pipe("p", 0o600)
+  file_details.chmod("secret", 0)
+}
+
 // Changes to the machine's disk, which run on it as programs.
 type Setup =
   | make_backups
@@ -71,6 +82,7 @@ type Setup =
   | make_plan_trees
   | add_closed_folder
   | close_wednesday
+  | make_loose_files
 
 fn run_setup(program: Str) -> u8 {
   setup = Setup.from_name(program) else return 127
@@ -98,6 +110,7 @@ fn run_setup(program: Str) -> u8 {
     :damage_mount_table => io.save("/proc/self/mountinfo", "2 1\n")
     :make_plan_trees => make_plan_trees()
     :close_wednesday => file_details.chmod("wed", 0)
+    :make_loose_files => make_loose_files()
     :add_closed_folder => {
       io.make_folders("x/u")
       file_details.chmod("x/u", 0)
@@ -631,5 +644,78 @@ test "plan warns of a mount inside a folder, unless the mount has a row" with sc
     result = run_command("plan {arguments}")
     expect result.stdout.ends_with("Remove: {removed}\n")
     expect result.stderr == stderr and result.exit_code == 0
+  })
+}
+
+fn with_loose_files(scene: fn()) {
+  with_empty_disk(() => {
+    set_up(:make_loose_files)
+    scene()
+  })
+}
+
+fn all_freed(bytes: Int) -> CommandResult {
+  CommandResult { stdout: "Would be freed: {bytes}\nWould be kept:  0\n" }
+}
+
+test "free takes files among the folders, and the folder that they're in stays" with scenarios {
+  with_loose_files(() => {
+    expect run_command("free --bytes a/f b") == all_freed(12_288)
+    expect run_command("free --bytes a/f a/g a/empty") == all_freed(8192)
+    expect run_command("free --bytes mon/v tue/v") == all_freed(40_960)
+  })
+}
+
+test "free lists a named file that would be kept, in my spelling" with scenarios {
+  with_loose_files(() => {
+    (arguments, freed, name) =
+      each(("mon/v", 0, "mon/v"), ("./mon//v", 0, "./mon//v"), ("mon ./mon/v", 4096, "./mon/v"))
+    stdout = """
+      Would be freed: {freed}
+      Would be kept:  40960
+
+      Other links keep 1 file alive:
+           40960  {name}
+                    kept by tue/v
+
+      """
+    expect run_command("free --bytes {arguments} --search tue") == CommandResult { stdout }
+  })
+}
+
+test "free refuses a link, a pipe, a file that I may not read, and a slash after one"
+    with scenarios {
+  with_loose_files(() => {
+    expect run_command("free f latest")
+      == refusal("latest: it's a symbolic link, which isn't followed")
+    expect run_command("free f p")
+      == refusal("p: it's a pipe, a socket or a device that can't be used here")
+    expect run_command("free f secret") == refusal("secret: access is denied")
+    expect run_command("free b a/f/") == refusal("a/f/: it isn't a folder")
+  })
+}
+
+test "survey and --search still take only folders" with scenarios {
+  with_loose_files(() => {
+    expect run_command("survey a/f") == refusal("a/f: it isn't a folder")
+    result = run_command("free mon/v --search tue/v")
+    expect result.exit_code == 1 and result.stdout.contains("1 link that the search didn't find")
+    expect result.stderr.starts_with("wouldfree: can't read tue/v: it isn't a folder\n")
+  })
+}
+
+test "whenever a named file or its folder moves, its one link never passes for two" with scenarios {
+  with_empty_disk(() => {
+    command = each("free -b t/a/f t -s u", "free -b t t/a/f -s u")
+    results = results_with_change(command, each(:move_link_ahead, :move_folder_ahead))
+    for result in results {
+      if result.exit_code == 2 {
+        expect result == refusal("t/a/f: no such file or folder")
+      } else {
+        expect result.stdout.words().get(3)?.to_int() is some(bytes) and bytes <= 3 * 4096
+      }
+    }
+
+    expect results.any(result => result.exit_code == 1)  // Some moves came during the walk.
   })
 }

@@ -51,11 +51,34 @@ fn World.is_hidden(self, path: Str) -> Bool {
   @closed is some(place) and path.starts_with("{place.path}/")
 }
 
-fn World.is_removed(self, path: Str, selection: [Place]) -> Bool {
-  not @is_hidden(path) and selection.any(place => is_within(path, place.path))
+// An argument of `free` or `plan`. The numbers wrap around the world's files and their links.
+type Pick = folder(Place) | file(u8, u8)
+
+// The paths of those that can be reached.
+fn World.paths(self, picks: [Pick]) -> List<Text> {
+  var paths = List<Text>()
+  for pick in picks {
+    match pick {
+      :folder(place) => paths.push(place.path)
+      :file(number, link) => if not @files.is_empty() {
+        names = @names(Int(number) % @files.size)
+        paths.push(names[Int(link) % names.size])
+      }
+    }
+  }
+
+  paths.filter(path => not @is_hidden(path))
 }
 
-fn World.totals(self, selection: [Place]) -> Totals {
+fn World.folder_paths(self, places: [Place]) -> List<Text> {
+  @paths(places.map(place => Pick.folder(place)))
+}
+
+fn World.is_removed(self, path: Str, selection: [Text]) -> Bool {
+  not @is_hidden(path) and selection.any(named => is_within(path, named))
+}
+
+fn World.totals(self, selection: [Text]) -> Totals {
   var totals = Totals {
     private: folder_bytes * Place.all.count(place => @is_removed(place.path, selection)),
     is_complete: not (@closed is some(place) and @is_removed(place.path, selection)),
@@ -75,12 +98,12 @@ fn World.totals(self, selection: [Place]) -> Totals {
 
 // The folder's row, and then those of its subfolders, with the most private space first.
 fn World.rows(self, folder: Place, depth: Int) -> List<survey.Row> {
-  var rows: List<survey.Row> = [survey.Row { path: folder.path, totals: @totals([folder]) }]
+  var rows: List<survey.Row> = [survey.Row { path: folder.path, totals: @totals([folder.path]) }]
   if depth == 0 { return rows }
 
   subfolders =
     Place.all.filter(place => place.path.cut_last('/').0 == folder.path and place != folder)
-  for place in subfolders.sorted_by(below => (-@totals([below]).private, below.path)) {
+  for place in subfolders.sorted_by(below => (-@totals([below.path]).private, below.path)) {
     if not @is_hidden(place.path) { rows.append(@rows(place, depth - 1)) }
   }
 
@@ -95,43 +118,51 @@ test "a survey matches the model" (world: World) {
   }
 }
 
-test "a forecast matches the model" (world: World, chosen: List<Place>) {
-  world.build()
-  selection = chosen.filter(place => not world.is_hidden(place.path))
-  forecast = removal.forecast(selection.map(place => at(place.path)), ["./t"])
-  expect forecast.totals == world.totals(selection)
+fn World.expect_forecast(self, selection: [Text]) {
+  forecast = removal.forecast(selection.map(path => at(path)), ["./t"])
+  expect forecast.totals == @totals(selection)
 
   var kept_count = 0
-  for number in 0..world.files.size {
-    names = world.names(number)
-    others = names.filter(name => not world.is_removed(name, selection))
+  for number in 0..@files.size {
+    names = @names(number)
+    others = names.filter(name => not @is_removed(name, selection))
     if others.is_empty() or others.size == names.size { continue }
 
     kept_count += 1
-    findable = others.filter(name => world.is_removed(name, [:top])).map(name => "./{name}")
+    findable = others.filter(name => @is_removed(name, ["t"])).map(name => "./{name}")
     kept = forecast.kept.first_where(file => names.has(file.path.trim_prefix("./")))
     expect kept?.other_links.sorted() == findable.sorted()
     expect kept?.unfound_links == others.size - findable.size
-    expect kept?.bytes == Int(world.files[number].blocks) * 512 and kept?.has_changed == false
-    expect kept is some(file) and world.is_removed(file.path.trim_prefix("./"), selection)
+    expect kept?.bytes == Int(@files[number].blocks) * 512 and kept?.has_changed == false
+    expect kept is some(file) and @is_removed(file.path.trim_prefix("./"), selection)
   }
 
   expect forecast.kept.size == kept_count and forecast.changed.is_empty()
   expect forecast.kept.map(file => -file.bytes).is_sorted()
 }
 
-fn World.plan_rows(self, folders: [Place]) -> List<plan.Row> {
+test "a forecast matches the model" (world: World, chosen: List<Place>) {
+  world.build()
+  world.expect_forecast(world.folder_paths(chosen))
+}
+
+test "so does one with files among the folders" (world: World, chosen: List<Pick>) {
+  world.build()
+  world.expect_forecast(world.paths(chosen))
+}
+
+fn World.plan_rows(self, folders: [Text]) -> List<plan.Row> {
   List.filled_by(folders.size, i => {
     totals = @totals(folders[..i + 1])
     adds = totals.private - @totals(folders[..i]).private
-    plan.Row { path: at(folders[i].path).display(), adds, totals }
+    plan.Row { path: at(folders[i]).display(), adds, totals }
   })
 }
 
 test "a plan matches the model, and each row agrees with free" (world: World, chosen: List<Place>) {
   world.build()
-  folders = chosen.filter(place => not world.is_hidden(place.path))
-  paths = folders.map(place => at(place.path))
+  folders = world.folder_paths(chosen)
+  paths = folders.map(path => at(path))
   rows = plan.plan(paths).rows
   expect rows == world.plan_rows(folders)
   for i, row in rows.first_items(4) {
@@ -140,8 +171,8 @@ test "a plan matches the model, and each row agrees with free" (world: World, ch
 }
 
 // The ticket's steps for --need, with a whole new total for each question.
-fn World.folders_to_remove(self, folders: [Place], needed: Int) -> List<Place>? {
-  var left = List<Place>()
+fn World.folders_to_remove(self, folders: [Text], needed: Int) -> List<Text>? {
+  var left = List<Text>()
   for folder in folders {
     if @totals(left).private < needed { left.push(folder) }
   }
@@ -154,8 +185,8 @@ fn World.folders_to_remove(self, folders: [Place], needed: Int) -> List<Place>? 
   left
 }
 
-fn World.expect_plan(self, folders: [Place], needed: Need) {
-  found = plan.plan(folders.map(place => at(place.path)), needed)
+fn World.expect_plan(self, folders: [Text], needed: Need) {
+  found = plan.plan(folders.map(path => at(path)), needed)
   left = @folders_to_remove(folders, needed) else {
     expect found.verdict == :short_by(needed - @totals(folders).private)
     expect found.rows == @plan_rows(folders)
@@ -174,8 +205,8 @@ type FewPlaces = List<Place> where it.size <= 8
 // The answer can turn only at what some of the folders free, so that's the size to ask for.
 test "a plan for a size matches the model" (world: World, chosen: FewPlaces, sized_by: FewPlaces) {
   world.build()
-  folders = chosen.filter(place => not world.is_hidden(place.path))
-  for sample in [sized_by, folders, copy folders.last_items(2)] {
+  folders = world.folder_paths(chosen)
+  for sample in [sized_by.map(place => copy place.path), folders, copy folders.last_items(2)] {
     for extra in 0..2 {
       needed = Need.of(Int(world.totals(sample).private) + extra) else continue
       world.expect_plan(folders, needed)
@@ -186,10 +217,11 @@ test "a plan for a size matches the model" (world: World, chosen: FewPlaces, siz
 test "so it does for every three folders, and each size that some of them free" {
   world = linked_world()
   world.build()
-  first = each(Place.all)
-  for second in Place.all {
-    for third in Place.all {
-      samples: [[Place]] = [[third], [first, third], [second, third]]
+  folders = world.folder_paths(Place.all)
+  first = each(folders)
+  for second in folders {
+    for third in folders {
+      samples: [[Text]] = [[third], [first, third], [second, third]]
       for sample in samples {
         needed = Need.of(Int(world.totals(sample).private)) else panic("a folder takes space")
         world.expect_plan([first, second, third], needed)
@@ -218,7 +250,7 @@ test "names that are listed again change no answer" (world: World, chosen: List<
   once = removal.forecast(["t/ab"], ["."])
   repeat_in_listings(chosen, () => _ = removal.forecast(["t/ab"], ["."]))
   again = removal.forecast(["t/ab"], ["."])
-  expect again.totals == world.totals([:ab]) and again.kept == once.kept
+  expect again.totals == world.totals(["t/ab"]) and again.kept == once.kept
 }
 
 // Runs `command` again and again, and fails a later call of it each time.
@@ -259,7 +291,7 @@ test "whichever call fails, each row is right or is marked, and never promises t
     found = survey.survey("t") catch _ { return }
     for row in found.rows {
       place = Place.all.first_where(place => place.path == row.path) else panic("a made-up row")
-      expect_right_or_marked(row.totals, world.totals([place]))
+      expect_right_or_marked(row.totals, world.totals([place.path]))
     }
 
     expect found.rows[0].totals.is_complete == found.problems.is_empty()
@@ -275,8 +307,23 @@ test "whichever call fails, a forecast is right or is marked, and never promises
   var marked_runs = 0
   fail_each_call(() => {
     forecast = removal.forecast(["t/a", "t"], []) catch _ { return }
-    expect_right_or_marked(forecast.totals, world.totals([:top]))
+    expect_right_or_marked(forecast.totals, world.totals(["t"]))
     expect forecast.totals.is_complete == forecast.problems.is_empty()
+    if not forecast.totals.is_complete { marked_runs += 1 }
+  })
+
+  expect marked_runs >= 10
+}
+
+test "so it is with named files, before and after their folders" {
+  world = linked_world()
+  world.build()
+  Fs.write_file("/proc/self/mountinfo", "1 1 8:1 / / rw\n")
+  selection: [Text] = ["t/a/x/deep/file1-0", "t/a", "t/a/x/deep/file1-0", "t/ab/file2-0"]
+  var marked_runs = 0
+  fail_each_call(() => {
+    forecast = removal.forecast(selection.map(path => at(path)), []) catch _ { return }
+    expect_right_or_marked(forecast.totals, world.totals(selection))
     if not forecast.totals.is_complete { marked_runs += 1 }
   })
 
@@ -286,14 +333,14 @@ test "whichever call fails, a forecast is right or is marked, and never promises
 test "whichever call fails, a plan is right or is marked, and what it removes is enough" {
   world = linked_world()
   world.build()
-  needed = Need.of(Int(world.totals([:a, :ab]).private)) else panic("a folder takes space")
+  needed = Need.of(Int(world.totals(["t/a", "t/ab"]).private)) else panic("a folder takes space")
   var marked_runs = 0
   fail_each_call(() => {
     found = plan.plan(["t/a/x", "outside", "t/ab", "t/a", "t"], needed) catch _ { return }
-    var removed = List<Place>()
+    var removed = List<Text>()
     for row in found.rows {
       place = Place.all.first_where(place => place.path == row.path) else panic("a made-up row")
-      removed.push(place)
+      removed.push(place.path)
       expect_right_or_marked(row.totals, world.totals(removed))
     }
 
@@ -328,7 +375,7 @@ test "whichever call of the search fails, each link is named, or is missed with 
     }
 
     if call < selection_calls { return }
-    expect forecast.totals == world.totals([:a_x]) and forecast.problems.is_empty()
+    expect forecast.totals == world.totals(["t/a/x"]) and forecast.problems.is_empty()
     expect forecast.kept.size == other_links.size
     for rank, file in forecast.kept {
       expect file.other_links.sorted()

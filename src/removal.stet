@@ -1,9 +1,10 @@
-// Works out what removing a selection of folders together would free.
+// Works out what removing a selection of folders and files together would free.
 part lemmas/removal
 
 import file_details
 import io
 import ./tally { ByteCount, FileId, Holding, Link, Tally, Totals }
+import ./target { examine }
 import ./trail { Trail }
 import ./walk { Problem, Step, Walker, is_tally_of }
 
@@ -84,10 +85,12 @@ pub fn forecast(selected: [Path], searched: [Path]) -> Forecast {
   claim if succeeds and result.totals.is_complete { result.changed.is_empty() }
 
   // A mistake in the last name shouldn't have to wait for the walks of the others.
-  for folder in selected { check_selectable(folder) }
+  targets = selected.map(path => examine(path))
 
-  var walker = Walker.new(), selection = Selection {}
-  for folder in selected { walker.walk(folder, step => selection.take_step(step)) }
+  var walker = Walker.new(targets), selection = Selection {}
+  for target in targets {
+    walker.walk_target(target, step => selection.take_step(step))
+  }
 
   problems = walker.take_problems()
   mounts_left_out = walker.mounts_left_out()

@@ -36,13 +36,49 @@ test "an unreadable folder makes the total incomplete, and its links don't count
   expect result.problems == [Problem { path: "a/closed", reason: :failed(:denied) }]
 }
 
-test "only real folders can be selected" {
+test "only real folders and files can be selected" {
   make_file(1, ["a/f"])
   file_details.make_symlink("a", "alias")
   expect forecast(["a", "alias"], []) fails io.Error { reason: :link, .. }
   expect forecast(["alias/"], []) fails io.Error { reason: :link, .. }
-  expect forecast(["a/f"], []) fails io.Error { reason: :not_folder, .. }
+  expect forecast(["a/f/"], []) fails io.Error { reason: :not_folder, .. }
   expect forecast(["gone"], []) fails io.Error { reason: :missing, .. }
+}
+
+test "naming a file twice, or with its folder, doesn't make its link count as two" {
+  make_file(1024, ["a/f", "b/f"])
+  file_details.make_symlink("a", "alias")
+  expect forecast(["a/f", "a/f", "alias/f", "b/../a/f"], []).totals == Totals { shared: 1024 }
+  expect forecast(each(["a", "alias/f"], ["alias/f", "a"]), []).totals
+    == Totals { private: folder, shared: 1024 }
+}
+
+test "the search names a named file's other links in its own folder, and never the file itself" {
+  make_file(512, ["a/e", "a/f", "a/g"])
+  expect forecast(["a/f"], ["."]).kept
+    == [KeptFile { path: "a/f", bytes: 512, other_links: ["./a/e", "./a/g"], unfound_links: 0 }]
+}
+
+test "no folder is listed for a named file, unless there's a link to search for" {
+  make_file(512, ["a/f", "a/g"])
+  expect forecast(["a/f", "a/g"], ["."]).totals == Totals { private: 512 }
+  expect forecast(["a/f"], []).totals == Totals { shared: 512 }
+  expect FileInfo.read_names.calls.is_empty()
+}
+
+test "a named file that's renamed within one tick of the disk's clock isn't taken for two links" {
+  make_file(1024, ["outside/f", "a/new"])
+  _ = tasks.sleep(1ms * each(0..10))
+  io.rename("a/new", "a/f", durable: false)
+  first = examine("a/f")
+  io.rename("a/f", "a/g", durable: false)
+  targets = [first, examine(each("a", "a/g"))]
+  var walker = Walker.new(targets), selection = Selection {}
+  for target in targets {
+    walker.walk_target(target, step => selection.take_step(step))
+  }
+
+  expect selection.tally.totals.shared == 1024 and selection.changed_files() == ["a/f"]
 }
 
 test "a link that's renamed ahead of the walk isn't taken for the file's other link" {
