@@ -1,18 +1,18 @@
-// Decides which of the folders that were taken can be spared, from what their walks met.
+// Decides which of the folders and files that were taken can be spared, from what their walks met.
 part lemmas/choice
 
 import ./tally { FileId, Tally }
+import ./walk { Top }
 
-// What the walk of one named folder met. That leaves out the folders that earlier walks entered.
+// What the walk of one named folder or file met. That leaves out what earlier walks had met. To all
+// that follows, a file is like a folder with one link in it and no blocks of its own.
 pub data Part {
   path: Text,
+  top: Top? = none,          // none if it met nothing
   files: List<FileId> = [],  // one for each link, and for each folder's own blocks
   is_all_read: Bool = true,
-  outer: Size? = none,  // the later part whose walk came to this one's folder
+  outer: Size? = none,  // the later part whose walk came to this one's top
 }
-
-// Returns none if an earlier walk had entered the folder, so that this one met nothing.
-pub fn Part.top(self) -> FileId? { @files.first() }
 
 // For each part, the number of the folder that it's removed with, or none if it's spared. That's
 // its own number if its folder is still to be named.

@@ -20,7 +20,7 @@ data Options {
 type Command =
   | survey(SurveyOptions)  // show each folder's private and shared space
   | free(FreeOptions)      // show what removing some folders or files together would free
-  | plan(PlanOptions)      // show what folders would free in turn, and which must go for a size
+  | plan(PlanOptions)      // show what folders or files would free in turn, and which must go
 
 data SurveyOptions {
   folder: cli.File?,  // the top of the tree, by default the current folder
@@ -33,8 +33,8 @@ data FreeOptions {
 }
 
 data PlanOptions {
-  folders: Paths,  // the most dispensable first. They're only looked at.
-  // choose folders that free this much: bytes, or a size such as 500M or 1.5GiB
+  paths: Paths,  // folders and files, the most dispensable first. They're only looked at.
+  // choose those that free this much: bytes, or a size such as 500M or 1.5GiB
   need: cli.AnyText?,
 }
 
@@ -43,7 +43,7 @@ type Paths = List<cli.File> where it.size > 0
 Options is cli.Cli { bytes as "-b --bytes", command as "COMMAND" }
 SurveyOptions is cli.Cli { folder as "FOLDER", depth as "-d --depth N" }
 FreeOptions is cli.Cli { paths as "PATH", search as "-s --search FOLDER" }
-PlanOptions is cli.Cli { folders as "FOLDER", need as "--need SIZE" }
+PlanOptions is cli.Cli { paths as "PATH", need as "--need SIZE" }
 
 table Outcome | exit_code: u8 {
   complete    | 0
@@ -147,8 +147,8 @@ fn run_plan(options: PlanOptions, units: Units) -> Outcome {
     needed = need.parse(size.text()) else return refuse_size(size.text())
   }
 
-  folders = options.folders.map(folder => folder.path())
-  found = plan.plan(folders, needed) catch e { return refuse(e) }
+  paths = options.paths.map(named => named.path())
+  found = plan.plan(paths, needed) catch e { return refuse(e) }
   warn_of_mount_table(found.mount_table_failure)
   warn_of(found.problems)
   warn_of_mounts(found.mounts_left_out)

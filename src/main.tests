@@ -518,7 +518,7 @@ test "plan marks the rows from the first that includes an unreadable folder" wit
 test "plan refuses what free does" with scenarios {
   with_plan_trees(() => {
     expect run_command("plan t gone") == refusal("gone: no such file or folder")
-    expect run_command("plan t x/f") == refusal("x/f: it isn't a folder")
+    expect run_command("plan t x/f/") == refusal("x/f/: it isn't a folder")
     expect run_command("plan t gone --need 1") == refusal("gone: no such file or folder")
     expect run_command("plan").exit_code == 2
   })
@@ -717,5 +717,60 @@ test "whenever a named file or its folder moves, its one link never passes for t
     }
 
     expect results.any(result => result.exit_code == 1)  // Some moves came during the walk.
+  })
+}
+
+test "plan gives a file a row, as it does a folder" with scenarios {
+  with_loose_files(() => {
+    mixed = """
+            ADDS       FREED        KEPT  FOLDER
+            4096        4096           0  ./a/f
+            8192       12288           0  b
+               0       12288           0  a/empty
+
+      """
+    expect run_command("plan --bytes ./a/f b a/empty") == CommandResult { stdout: mixed }
+
+    linked = """
+            ADDS       FREED        KEPT  FOLDER
+               0           0       40960  mon/v
+           45056       45056           0  tue
+
+      """
+    expect run_command("plan --bytes mon/v tue") == CommandResult { stdout: linked }
+  })
+}
+
+test "plan takes, drops and quotes files as it does folders" with scenarios {
+  with_loose_files(() => {
+    stdout = """
+            ADDS       FREED        KEPT  FOLDER
+         8.0 KiB     8.0 KiB         0 B  b
+         8.0 KiB    16.0 KiB         0 B  'c d.tar'
+
+      Remove: b 'c d.tar'
+
+      """
+    expect run_command("plan a/f b 'c d.tar' a/g --need 16K") == CommandResult { stdout }
+    expect run_command("plan f secret --need 1") == refusal("secret: access is denied")
+  })
+}
+
+test "plan counts the devices of named files, and never removes one that's mounted" with scenarios {
+  with_loose_files(() => {
+    scenarios.main_host().edit_disk(disk => disk.mount("b"))
+    expect run_command("plan a/f b/f").stderr == two_devices
+    expect run_command("plan b/f b").stderr == ""
+
+    scenarios.write_file("/proc/self/mountinfo", "2 1 8:1 /x /here/f rw\n")
+    result = run_command("plan f a/f --need 1")
+    expect result.stdout.ends_with("Remove: a/f\n") and result.exit_code == 0
+    expect result.stderr == "wouldfree: left out f, where something else is mounted\n"
+  })
+}
+
+test "the help says that files can be named" with scenarios {
+  with_empty_disk(() => {
+    expect run_command(each("free --help", "plan --help")).stdout.contains("folders and files")
   })
 }

@@ -159,15 +159,23 @@ fn World.plan_rows(self, folders: [Text]) -> List<plan.Row> {
   })
 }
 
-test "a plan matches the model, and each row agrees with free" (world: World, chosen: List<Place>) {
-  world.build()
-  folders = world.folder_paths(chosen)
-  paths = folders.map(path => at(path))
+fn World.expect_rows(self, selection: [Text]) {
+  paths = selection.map(path => at(path))
   rows = plan.plan(paths).rows
-  expect rows == world.plan_rows(folders)
+  expect rows == @plan_rows(selection)
   for i, row in rows.first_items(4) {
     expect row.totals == removal.forecast(paths[..i + 1], []).totals
   }
+}
+
+test "a plan matches the model, and each row agrees with free" (world: World, chosen: List<Place>) {
+  world.build()
+  world.expect_rows(world.folder_paths(chosen))
+}
+
+test "so does a plan with files among the folders" (world: World, chosen: List<Pick>) {
+  world.build()
+  world.expect_rows(world.paths(chosen))
 }
 
 // The ticket's steps for --need, with a whole new total for each question.
@@ -224,6 +232,35 @@ test "so it does for every three folders, and each size that some of them free" 
       samples: [[Text]] = [[third], [first, third], [second, third]]
       for sample in samples {
         needed = Need.of(Int(world.totals(sample).private)) else panic("a folder takes space")
+        world.expect_plan([first, second, third], needed)
+      }
+    }
+  }
+}
+
+type FewPicks = List<Pick> where it.size <= 8
+
+test "so it does with files among the folders" (world: World, chosen: FewPicks) {
+  world.build()
+  paths = world.paths(chosen)
+  for start in 0..paths.size {
+    for extra in 0..2 {
+      needed = Need.of(Int(world.totals(paths[start..]).private) + extra) else continue
+      world.expect_plan(paths, needed)
+    }
+  }
+}
+
+test "and for every three among a file's two links and the folders around them" {
+  world = linked_world()
+  world.build()
+  paths: [Text] = ["t/a/x/file0-0", "t/a/y/file0-1", "t/ab/file2-0", "t/a/x", "t/a/y", "t/a"]
+  first = each(paths)
+  for second in paths {
+    for third in paths {
+      samples: [[Text]] = [[third], [first, third], [second, third], [first, second, third]]
+      for sample in samples {
+        needed = Need.of(Int(world.totals(sample).private)) else continue
         world.expect_plan([first, second, third], needed)
       }
     }

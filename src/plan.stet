@@ -1,12 +1,13 @@
-// Works out what removing some folders would free, as they're given up one after another.
+// Works out what removing some folders and files would free, as they're given up one after another.
 import io
 import ./choice { Choice, Part, all_of, drop_spare }
 import ./need { Need }
-import ./removal { Selection, check_selectable }
+import ./removal { Selection }
 import ./tally { FileId, Link, Status, Tally, Totals }
+import ./target { Target, examine }
 import ./walk { Problem, Step, Top, Walker }
 
-// The totals are those of this folder together with the rows above it.
+// The totals are those of this folder or file together with the rows above it.
 pub data Row { path: Text, adds: i128, totals: Totals }
 
 pub type Verdict = no_need | enough | short_by(i128)
@@ -19,16 +20,16 @@ pub data Plan {
   problems: List<Problem>,
   mounts_left_out: List<Text>,
   mount_table_failure: io.Error?,
-  device_count: Size,  // of the folders that were walked
+  device_count: Size,  // of the folders and files that were walked
 }
 
-// The most dispensable folder comes first.
-pub fn plan(folders: [Path], needed: Need? = none) -> Plan {
-  for folder in folders { check_selectable(folder) }
+// The most dispensable comes first.
+pub fn plan(paths: [Path], needed: Need? = none) -> Plan {
+  targets = paths.map(path => examine(path))
 
-  var walker = Walker.new(), taken = Taken {}
-  for folder in folders {
-    taken.add(folder, edit walker)
+  var walker = Walker.new(targets), taken = Taken {}
+  for target in targets {
+    taken.add(target, edit walker)
     if verdict_on(taken.selection.tally.totals.private, needed) is :enough { break }
   }
 
@@ -48,7 +49,7 @@ pub fn plan(folders: [Path], needed: Need? = none) -> Plan {
     problems: taken.problems,
     mounts_left_out: walker.mounts_left_out_of(counted_tops(taken.parts, chosen)),
     mount_table_failure: walker.mount_table_failure(),
-    device_count: Set.of(taken.parts.filter_map(part => part.top()?.device)).size,
+    device_count: Set.of(taken.parts.filter_map(part => part.top?.device())).size,
   }
 }
 
@@ -63,13 +64,13 @@ fn verdict_on(freed: i128, needed: Need?) -> Verdict {
 fn counted_tops(parts: [Part], chosen: Choice) -> Set<FileId> {
   var tops = Set<FileId>()
   for number, part in parts {
-    if chosen[number] is not none and part.top() is some(top) { tops.add(top) }
+    if chosen[number] is not none and part.top is some(:folder(top)) { tops.add(top) }
   }
 
   tops
 }
 
-// The folders that have been walked so far.
+// The folders and files that have been walked so far.
 type Taken {
   selection: Selection = Selection.new(),
   parts: List<Part> = [],
@@ -77,10 +78,10 @@ type Taken {
   problems: List<Problem> = [],
 }
 
-fn Taken.add(edit self, folder: Path, edit walker: Walker) {
+fn Taken.add(edit self, target: Target, edit walker: Walker) {
   number = @parts.size
-  @parts.push(Part { path: folder.display() })
-  walker.walk(folder, step => @take_step(step))
+  @parts.push(Part { path: target.path_text() })
+  walker.walk_target(target, step => @take_step(step))
   @problems.append(walker.take_problems())
 
   for overlap in walker.take_overlaps() {
@@ -93,7 +94,10 @@ fn Taken.add(edit self, folder: Path, edit walker: Walker) {
     }
   }
 
-  if @parts[number].top() is some(top) { @outermost[Top.folder(top)] = number }
+  first_met = @parts[number].files.first() else return
+  top: Top = if target is :file(file) { :file(file.slot) } else { :folder(first_met) }
+  @parts[number].top = top
+  @outermost[top] = number
 }
 
 fn Taken.take_step(edit self, step: Step) {

@@ -1,4 +1,5 @@
 import file_details
+import io
 import system { FakeDisk }
 import tasks
 import ./disks { at, make_file }
@@ -20,6 +21,25 @@ test "no folder is walked twice, and none once there's enough" {
   expect listings_for(["t/a", "t", "u"], 3 * folder_bytes) == once
 }
 
+test "a named file's folder isn't walked" {
+  make_file(512, ["t/f", "t/g"])
+  expect listings_for(["t/f", "t/g"], 512) == 0
+}
+
+test "a file that may not be read is refused before any walk, even if it isn't needed" {
+  for name in ["a/f", "secret"] { make_file(512, [name]) }
+  file_details.chmod("secret", 0)
+  expect plan(["a", "secret"], 1) fails io.Error { reason: :denied, .. }
+  expect FileInfo.read_names.calls.is_empty()
+}
+
+test "each named link goes with its own folder, though they're one file" {
+  make_file(40_960, ["a/v", "b/v"])
+  found = plan(["a/v", "b/v", "a"], 40_960 + folder_bytes)
+  expect found.rows.map(row => (row.path, row.adds)) == [("b/v", 0), ("a", 40_960 + folder_bytes)]
+  expect found.is_complete
+}
+
 test "every folder is checked before any is walked" {
   make_file(512, ["a/f"])
   file_details.make_symlink("a", "alias")
@@ -39,7 +59,7 @@ test "a folder that the walk above it can't reach is named beside it" {
 fn taken_with_change(folders: [Path], change: fn() fails io.Error) -> Taken {
   var walker = Walker.new(), taken = Taken {}
   for number, folder in folders {
-    taken.add(folder, edit walker)
+    taken.add(:folder(folder), edit walker)
     if number == 0 {
       _ = tasks.sleep(1s)  // so that a change gets a later time
       change()

@@ -1,7 +1,6 @@
 // Works out what removing a selection of folders and files together would free.
 part lemmas/removal
 
-import file_details
 import io
 import ./tally { ByteCount, FileId, Holding, Link, Tally, Totals }
 import ./target { examine }
@@ -120,13 +119,6 @@ pub fn forecast(selected: [Path], searched: [Path]) -> Forecast {
     search_problems: if search.is_done() { [] } else { search_problems },
     source: proof_only(source),
   }
-}
-
-// Removing a symbolic link frees nothing of the folder that it leads to, so it can't stand for it.
-pub fn check_selectable(folder: Path) {
-  metadata = file_details.metadata(folder, follow: false) else fail io.error(folder, :missing)
-  if metadata.kind is :link { fail io.error(folder, :link) }
-  if metadata.kind is not :folder { fail io.error(folder, :not_folder) }
 }
 
 pub type Selection {

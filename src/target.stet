@@ -11,6 +11,13 @@ import ./walk { link_of, settled_metadata }
 // Something to remove.
 pub type Target = folder(Path) | file(NamedFile)
 
+pub fn Target.path_text(self) -> Text {
+  match self {
+    :folder(path) => path.display()
+    :file(file) => file.path
+  }
+}
+
 pub data NamedFile {
   path: Text,  // as the user gave it
   slot: Slot,

@@ -44,6 +44,14 @@ pub data Problem { path: Text, reason: Reason }
 // What a walk can begin at.
 pub type Top = folder(FileId) | file(Slot)
 
+// A file's own device may be that of a layer in an overlay.
+pub fn Top.device(self) -> Int {
+  match self {
+    :folder(id) => id.device
+    :file(slot) => slot.folder.device
+  }
+}
+
 // A subfolder or a named file that a walk passed over, because an earlier walk had met it.
 pub data Overlap { path: Trail, inner: Top }
 
