@@ -49,6 +49,13 @@ def build(rng):
     return folders
 
 
+def remove(path):
+    if os.path.isdir(path):
+        shutil.rmtree(path)
+    else:
+        os.unlink(path)
+
+
 def check_survey(folders, before):
     rows = {row[3]: row[:3] for row in map(str.split, run("survey", "-b", "t")[1:])}
     assert sorted(rows) == sorted(folders)
@@ -64,7 +71,7 @@ def check_removal(selection, before):
     lines = run("free", "-b", "--search", "t", *selection)
     for folder in selection:
         if os.path.exists(folder):
-            shutil.rmtree(folder)
+            remove(folder)
 
     survivors = {path: before[path] for path in entries("t")}
     touched = {inode for path, inode in before.items() if path not in survivors}
@@ -96,7 +103,7 @@ def check_plan(rng, folders, before):
 
     # This fails if one is named twice, or after a folder that it's in.
     for folder in chosen:
-        shutil.rmtree(folder)
+        remove(folder)
     alive = {before[path] for path in entries("t")}
     assert space(set(before.values()) - alive) == int(lines[-3].split()[1]) >= need
 
@@ -113,3 +120,15 @@ for seed in range(20):
     folders = build(rng)
     check_plan(rng, rng.choices(folders[1:], k=rng.randint(1, 12)), entries("t"))
     shutil.rmtree("t")
+
+    for is_plan in [False, True]:
+        folders = build(rng)
+        before = entries("t")
+        files = [path for path in sorted(before) if os.path.isfile(path)]
+        selection = rng.choices(folders[1:], k=3) + rng.choices(files, k=rng.randint(1, 60))
+        rng.shuffle(selection)
+        if is_plan:
+            check_plan(rng, selection, before)
+        else:
+            check_removal(selection, before)
+        shutil.rmtree("t")

@@ -61,6 +61,32 @@ expect_line "kept by ./t/new/data"
 top=$PWD
 (cd odd && expect_exit 0 free ../t/old -s "$top/t/new" -s . && expect_line "kept by $top/t/new/data")
 
+# So may a file, though package.stet doesn't let its folder be read. It's one link by any path.
+(cd odd && expect_exit 0 free -b ../t/old/data "$top/alias/old/data" -s ../t/new \
+  && expect_line "Would be kept: $shared" && expect_line "$shared ../t/old/data")
+(cd odd && expect_exit 0 free -b ../t/old/data "$top/t/new/data" \
+  && expect_line "Would be freed: $shared")
+
+# Its name needn't be UTF-8.
+mkdir raw
+raw=$(printf 'raw/\377')
+echo x > "$raw"
+ln "$raw" outside
+sync outside
+expect_exit 0 free -b "$raw" raw
+expect_line "Would be kept: $(allocated outside)"
+
+# Nothing else can be named, and a pipe isn't waited for.
+ln -s outside latest
+python3 -c 'import socket; socket.socket(socket.AF_UNIX).bind("socket")'
+for refused in latest odd/pipe socket /dev/null outside/; do
+  for command in free plan; do
+    expect_exit 2 "$command" outside "$refused"
+    [ ! -s out ]
+    grep -qF "wouldfree: $refused: " err
+  done
+done
+
 # A report that can't be written is an error, whether it's lost at its end or on the way.
 expect_lost_output() {
   code=0

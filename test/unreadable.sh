@@ -43,3 +43,17 @@ marked=$(sed -n 's/.* incomplete  //p' out | tr '\n' ' ')
 echo x > t/open/f
 sync t/open/f
 $restricted "$PROGRAM" plan t/open t/a --need 1 > out
+
+# A file that may not be read is refused if it's named, but counts as usual inside a folder.
+echo x > t/open/secret
+chmod 000 t/open/secret
+code=0
+$restricted "$PROGRAM" plan t/open/f t/open/secret --need 1 > out 2> err || code=$?
+[ "$code" = 2 ]
+[ ! -s out ]
+grep -qxF "wouldfree: t/open/secret: access is denied" err
+$restricted "$PROGRAM" free t/open > out
+
+# A named file's folder needn't be listable.
+chmod 100 t/a/closed
+$restricted "$PROGRAM" free t/a/closed/f > out

@@ -1,5 +1,6 @@
 #!/usr/bin/env python3
-"""Checks that a plan for 10,000 folders costs about what one `free` on them does."""
+"""Checks that a plan for 10,000 folders costs about what one `free` on them does, and that
+10,000 files cost about as much as those folders."""
 import os
 import subprocess
 
@@ -51,3 +52,19 @@ expect_plan(folders, last_pair, folders[-2:])
 if allocated("t") > 0:
     expect_plan(folders, whole, folders)
     expect_plan(folders + ["t"], whole + allocated("t"), ["t"])
+
+# These are all one file, so it's freed only if each name is told from the rest.
+os.mkdir("dumps")
+files = [f"dumps/{number}" for number in range(COUNT)]
+for file in files:
+    os.link(f"{folders[-2]}/own", file)
+files += [f"{folders[-2]}/own", f"{folders[-1]}/link"]
+size = allocated(files[0])
+expect_plan(files, size, files)
+if allocated("dumps") > 0:
+    expect_plan(files + ["dumps"], size + allocated("dumps"), files[-2:] + ["dumps"])
+
+_, folders_time = run("free", *folders, "--search", "empty")
+lines, files_time = run("free", "--bytes", *files[1:], "--search", "dumps")
+assert lines[1] == f"Would be kept:  {size}" and lines[-1].split() == ["kept", "by", files[0]]
+assert files_time <= 3 * folders_time + 1, f"{files_time:.2f} s, against {folders_time:.2f} s"
