@@ -1,8 +1,8 @@
 # wouldfree
 
-Shows what deleting folders would free, on Linux. A file with hard links keeps its space until its
-last link goes, so this separates the space that a folder holds alone (private) from the space that
-it shares. Sizes are allocated blocks. It only looks, and never deletes anything.
+Shows what deleting folders or files would free, on Linux. A file with hard links keeps its space
+until its last link goes, so this separates the space that a folder holds alone (private) from the
+space that it shares. Sizes are allocated blocks. It only looks, and never deletes anything.
 
 Build it with `stet build -o wouldfree`, and put that on your PATH. For something to try it on:
 
@@ -22,8 +22,8 @@ list.
        4.0 KiB    58.0 MiB    58.0 MiB  backups/tue
        4.0 KiB    50.0 MiB    50.0 MiB  backups/wed
 
-`free FOLDER...` works out what removing those folders together would free, and names the links
-that would keep the rest alive.
+`free PATH...` works out what removing those folders and files together would free, and names the
+links that would keep the rest alive.
 
     $ wouldfree free backups/mon backups/tue --search backups
     Would be freed: 8.0 MiB
@@ -36,8 +36,8 @@ that would keep the rest alive.
 It looks for those links under each `--search FOLDER`, or else under the current folder, and stops
 when it has them all. It says how many it didn't find. The totals don't depend on the search.
 
-`plan FOLDER...` takes folders in order, the most dispensable first. FREED and KEPT are what `free`
-would say of each folder together with those above it, and ADDS is how much more that frees.
+`plan PATH...` takes folders and files in order, the most dispensable first. FREED and KEPT are what
+`free` would say of each together with those above it, and ADDS is how much more that frees.
 
     $ wouldfree plan backups/mon backups/wed backups/tue
           ADDS       FREED        KEPT  FOLDER
@@ -59,6 +59,19 @@ If they all free too little, it shows every row and ends with `Not enough: short
 bytes, or ends in K, M, G or T for powers of 1,024, as in `500m` or `1.5GiB`. It's rounded up to a
 whole byte, and is at most `1000000T`. A plan goes by what could be counted. Standard error names
 any trouble, even in a folder that was dropped, and says if several devices are added together.
+
+Naming a file, to `free` or `plan`, stands for removing that name, as `rm` would. The folder that
+it's in stays, so that folder's own blocks don't count, and only the search may walk it.
+
+    $ wouldfree plan backups/mon/db backups/wed backups/tue/db --need 5M
+          ADDS       FREED        KEPT  FOLDER
+           0 B         0 B     8.0 MiB  backups/mon/db
+       8.0 MiB     8.0 MiB         0 B  backups/tue/db
+
+    Remove: backups/mon/db backups/tue/db
+
+It has to be a regular file that you may read, with no slash after its name. A symbolic link, a
+pipe, a socket or a device is refused, before any walk. `survey` and `--search` take only folders.
 
 Every command takes `--bytes`, for exact sizes. A total that includes an unreadable folder is marked
 `incomplete`. The exit code is 0 for a full answer, 2 for a wrong argument, and 3 if output was
@@ -84,9 +97,11 @@ every file in a folder that's within it counts.
   - A file or a folder is made in, or moved into, a folder that's already been listed. If it came
     from one that hadn't been listed yet, the walk never hears of it.
   - A file or a folder is renamed or replaced just as the folder that it's in is being listed.
-  - Anything changes after the walk has passed it.
+  - Anything changes after the walk has passed it, or after a named file was looked at.
 - Bind mounts, if the mount table in /proc is missing or may not be read. The commands still run,
   and warn on standard error that what's mounted inside the folders may be counted.
+- That two spellings are one name, on a disk that ignores case, unless Linux gives the stored
+  spelling for an open file. Spell a file as `ls` does there, or its one link may count as two.
 - Anything by a relative path, from a working folder whose own path is over 4,096 bytes.
 
 On a million files with three links each, `survey` or `free` took 6 to 8 s, where `du` took 5 s. It
@@ -94,7 +109,8 @@ needs about 160 bytes of memory for each file, and more for each link that it na
 more the deeper it is, up to the limit: a chain of 100,000 folders took under a second.
 
 A plan takes about as long as `free` without its search, for 30 backups of 100,000 files or for
-10,000 small folders. It needs about 250 bytes for each file, and 16 for each link.
+10,000 small folders. It needs about 250 bytes for each file, and 16 for each link. Naming 10,000
+files takes about as long as naming 10,000 small folders: 0.3 to 0.4 s.
 
 ## What's proved, and what's tested
 The walk (src/walk.stet) turns the disk into steps: a folder entered or left, a link met, or
@@ -121,11 +137,11 @@ Proved of `free` (src/removal.stet):
   that it has outside the selection. That the search looks everywhere it should, and that the names
   are the right ones, are only tested.
 
-Proved of `plan --need` (src/choice.stet), given the files that each folder's walk met and which
-folder it found inside which:
-- The folders that are left free at least SIZE, and without any one of them they'd free less.
-- A folder that's inside one that's removed counts as removed with it, and not in its own right. No
-  other dropped folder counts.
+Proved of `plan --need` (src/choice.stet), given the links that were met for each named folder or
+file, and which of those was found inside which:
+- Those that are left free at least SIZE, and without any one of them they'd free less.
+- One that's inside a folder that's removed counts as removed with it, and not in its own right. No
+  other dropped one counts.
 
 That the walks are recorded rightly, that it stops at the first folder that's enough and drops from
 the last one back, the rows and their marks, and the reading of SIZE are only tested.
@@ -136,13 +152,17 @@ device and inode. That the function gets the right metadata, that a selection us
 that it skips what's in such a folder are only tested. The compiler also checks that the program
 uses no call that changes a file.
 
+Proved of named files: one walker never records a named file as met twice, going by its name and its
+folder's device and inode. That every path to the file gives the same name and folder, that a walk
+or a search knows it by them, and the refusals (src/target.stet) are only tested.
+
 Proved of the limit (src/descent.stet): the walk never goes into a folder that's too deep, by its
 own count of levels and bytes. That it counts those rightly, goes into every other folder and marks
 the one that it stops at are only tested.
 
 Checked at run time: that a survey's walk never leaves more folders than it entered, that a
-folder which the walk has closed is opened again before it's used, and that a plan's folder is only
-ever found inside a later one.
+folder which the walk has closed is opened again before it's used, that a walker was told of each
+named file that it meets, and that a plan's folder or file is only ever found inside a later one.
 
 The rest is only tested: that the walk meets each link once and in the right folder, notices what's
 unreadable or gone and leaves out mounts, that all its steps are passed on, and the spelling of
@@ -156,7 +176,7 @@ paths, the printing, warnings and exit codes. The tests:
 - try chains of folders that end on either side of the limit, and far past it
 - delete random selections and plans from a real disk to see what survives, and write to a full
   device
-- time a plan for 10,000 folders against `free`
+- time a plan for 10,000 folders against `free`, and 10,000 files against those folders
 
-Bind mounts are tested only against a made-up mount table. A coarse clock, a repeated name, changes
-during a walk and a missing /proc are tested only on a simulated disk.
+Bind mounts are tested only against a made-up mount table. A coarse clock, a repeated name, a disk
+that ignores case, changes during a walk and a missing /proc are tested only on a simulated disk.
