@@ -134,6 +134,9 @@ pub fn Walker.take_overlaps(edit self) -> List<Overlap> { replace(edit @overlaps
 
 // Walks one of the targets that this walker was made with.
 pub fn Walker.walk_target<E>(edit self, target: Target, visit: fn(Step) fails E) {
+  claim every folder, _ in old @visited { @visited.has(folder) }
+  claim every slot in old @met_files { @met_files.has(slot) }
+
   match target {
     :folder(top) => @walk(top, visit)
     :file(file) => @walk_file(file, visit)
@@ -166,8 +169,9 @@ fn Walker.meet_named<E>(edit self, slot: Slot, link: Link, visit: fn(Step) fails
 // Walks `top`, apart from the folders and named files that this walker has already met. Fails if
 // `top` isn't a folder. What can't be read is a step and a problem, and not a failure.
 pub fn Walker.walk<E>(edit self, top: Path, visit: fn(Step) fails E) {
-  // A later walk still knows every folder that an earlier one entered.
+  // A later walk still knows every folder and named file that an earlier one met.
   claim every folder, _ in old @visited { @visited.has(folder) }
+  claim every slot in old @met_files { @met_files.has(slot) }
 
   trail = Trail.top(top.display())
   (metadata, opened) = open_top(top)
