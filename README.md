@@ -117,7 +117,7 @@ The walk (src/walk.stet) turns the disk into steps: a folder entered or left, a 
 something unreadable. Most proofs start from those steps, and hold whatever they are. They stop at
 the numbers and lists, before those are printed.
 
-Proved of every total (src/tally.stet):
+Proved of every total of `survey` and `free` (src/tally.stet):
 - A file is private, or freed, exactly when as many of its links were met as the system says it
   has, and it looked the same through each.
 - Each file's blocks enter the total exactly once, as either private or shared.
@@ -137,31 +137,35 @@ Proved of `free` (src/removal.stet):
   that it has outside the selection. That the search looks everywhere it should, and that the names
   are the right ones, are only tested.
 
-Proved of `plan --need` (src/choice.stet), given the links that were met for each named folder or
-file, and which of those was found inside which:
-- Those that are left free at least SIZE, and without any one of them they'd free less.
-- One that's inside a folder that's removed counts as removed with it, and not in its own right. No
-  other dropped one counts.
+Proved of how `plan --need` chooses among the folders and files that it took (src/choice.stet):
+- Those that it chooses free at least SIZE, and without any one of them they'd free less.
+- One that was found inside a chosen folder counts as part of that folder, and isn't chosen too.
+  Nothing else that's dropped counts.
 
-That the walks are recorded rightly, that it stops at the first folder that's enough and drops from
-the last one back, the rows and their marks, and the reading of SIZE are only tested.
+The rest of `plan` is only tested:
+- what the choice is given: SIZE, the links in each folder or file, and which is inside which
+- that it stops as soon as it has enough, and drops from the last one back
+- the rows, with their totals and marks, and that the `Remove:` line names just what was chosen
 
-Proved of parts of the walk: the function that turns the system's metadata into a link gives the
-allocated blocks as its size, and one walker never records a folder as entered twice, going by its
-device and inode. That the function gets the right metadata, that a selection uses one walker, and
-that it skips what's in such a folder are only tested. The compiler also checks that the program
-uses no call that changes a file.
+Proved of parts of the walk:
+- A size is the allocated blocks that the system reported. That it was asked about the right file is
+  only tested.
+- The walk keeps a record of the folders and named files that it has met. It doesn't count one again
+  that it finds there, and it never forgets what it recorded for an earlier argument.
 
-Proved of named files: one walker never records a named file as met twice, going by its name and its
-folder's device and inode. That every path to the file gives the same name and folder, that a walk
-or a search knows it by them, and the refusals (src/target.stet) are only tested.
+That's only part of counting overlapping arguments once. It's only tested that all the arguments
+share one record with nothing missing, that a folder or a file is found there however it's spelled
+or reached, and that what's in a folder is skipped the second time. So is which arguments are
+refused (src/target.stet).
+
+The compiler also checks that the program uses no call that changes a file.
 
 Proved of the limit (src/descent.stet): the walk never goes into a folder that's too deep, by its
 own count of levels and bytes. That it counts those rightly, goes into every other folder and marks
 the one that it stops at are only tested.
 
 Checked at run time: that a survey's walk never leaves more folders than it entered, that a
-folder which the walk has closed is opened again before it's used, that a walker was told of each
+folder which the walk has closed is opened again before it's used, that the walk was told of each
 named file that it meets, and that a plan's folder or file is only ever found inside a later one.
 
 The rest is only tested: that the walk meets each link once and in the right folder, notices what's
