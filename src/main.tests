@@ -4,7 +4,7 @@ import io
 import sim
 import tasks
 import server/scenarios { CommandResult, run_command, start_command }
-import ./disks { make_file }
+import ./disks { at, make_file }
 
 // Three backups, which have most of their data in common.
 fn make_backups() {
@@ -59,6 +59,16 @@ fn make_loose_files() {
   file_details.chmod("secret", 0)
 }
 
+// No two of these take the same space, and d1/v is the same file as d2/v.
+fn make_generations() {
+  make_file(512, ["d0/v"])
+  make_file(1024, ["d1/v", "d2/v"])
+  make_file(2048, ["d2/f"])
+  make_file(8192, ["img"])
+  make_file(16_384, ["img.1"])
+  make_file(32_768, ["last/z/marker"])
+}
+
 // Changes to the machine's disk, which run on it as programs.
 type Setup =
   | make_backups
@@ -83,9 +93,14 @@ type Setup =
   | add_closed_folder
   | close_wednesday
   | make_loose_files
+  | make_generations
+  | link_to_moved  // These three take names as arguments.
+  | rename
+  | remove
 
 fn run_setup(program: Str) -> u8 {
   setup = Setup.from_name(program) else return 127
+  names = Env.args().map(name => at(name))
   match setup {
     :make_backups => make_backups()
     :close_tuesday => file_details.chmod("backups/tue", 0)
@@ -111,6 +126,10 @@ fn run_setup(program: Str) -> u8 {
     :make_plan_trees => make_plan_trees()
     :close_wednesday => file_details.chmod("wed", 0)
     :make_loose_files => make_loose_files()
+    :make_generations => make_generations()
+    :link_to_moved => file_details.make_symlink("moved", names[0])
+    :rename => io.rename(names[0], names[1])
+    :remove => io.remove_tree(names[0])
     :add_closed_folder => {
       io.make_folders("x/u")
       file_details.chmod("x/u", 0)
@@ -122,7 +141,9 @@ fn run_setup(program: Str) -> u8 {
   0
 }
 
-fn set_up(setup: Setup) { expect run_command("", program: setup.name).exit_code == 0 }
+fn set_up(setup: Setup, arguments: Str = "") {
+  expect run_command(arguments, program: setup.name).exit_code == 0
+}
 
 fn with_empty_disk(scene: fn()) {
   scenarios.run(main, autostart: false, other_programs: run_setup, () => {
@@ -772,5 +793,97 @@ test "plan counts the devices of named files, and never removes one that's mount
 test "the help says that files can be named" with scenarios {
   with_empty_disk(() => {
     expect run_command(each("free --help", "plan --help")).stdout.contains("folders and files")
+  })
+}
+
+table Name | path: Str {
+  d0       | "d0"
+  d1       | "d1"
+  d2       | "d2"
+  img      | "img"
+  img_1    | "img.1"
+}
+
+// What's in a name's place afterwards. The thing that had it is moved away first.
+type Successor = nothing | link_to_it | another(Name)
+
+fn take_name(name: Name, successor: Successor) {
+  set_up(:rename, "{name.path} moved")
+  match successor {
+    :nothing => {}
+    :link_to_it => set_up(:link_to_moved, name.path)
+    :another(other) => if other != name { set_up(:rename, "{other.path} {name.path}") }
+  }
+}
+
+type Argument = itself(Name) | file_in_d1 | file_in_d2
+type FewArguments = List<Argument> where it.size <= 3
+type Operation = Int where 1 <= it <= 70
+
+fn Argument.path(self) -> Str {
+  match self {
+    :itself(name) => name.path
+    :file_in_d1 => "d1/v"
+    :file_in_d2 => "d2/v"
+  }
+}
+
+// The marker is the last thing that the selection's walks meet, and it goes with the change. So the
+// old answer can only be given if the change came too late to be seen.
+fn expect_true_or_refused(
+  command: Str,
+  paths: [Str],
+  operation: Int,
+  name: Name,
+  successor: Successor,
+) {
+  line = "{command} {paths.join(" ")} last"
+  before = run_command(line)
+  (result, _) = sim.pause_at_file_operation(
+    operation,
+    1m,
+    () => run_command(line),
+    _ => {
+      take_name(name, successor)
+      set_up(:remove, "last/z/marker")
+    },
+  )
+
+  if result.exit_code != 2 {
+    expect result == before or result == run_command(line)
+    return
+  }
+
+  expect result.stdout == ""
+  expect paths.any(
+    path => result.stderr.starts_with("wouldfree: {path}: ") and {
+      top = path.cut('/').0
+      top == name.path or (successor is :another(other) and top == other.path)
+    }
+  )
+}
+
+test "whenever a name changes hands, the answer is true before or after, or that name is refused" (
+  is_plan: Bool,
+  arguments: FewArguments,
+  operation: Operation,
+  name: Name,
+  successor: Successor,
+) with scenarios {
+  with_empty_disk(() => {
+    set_up(:make_generations)
+    command = if is_plan { "plan -b" } else { "free -b -s last" }
+    paths = arguments.map(argument => argument.path())
+    expect_true_or_refused(command, paths, operation, name, successor)
+  })
+}
+
+test "so it is at every moment, for a folder and for a link that another one replaces"
+    with scenarios {
+  with_empty_disk(() => {
+    set_up(:make_generations)
+    (path, successor) =
+      each(("d2", Successor.link_to_it), ("d2", :another(:d1)), ("d2/v", :another(:d1)))
+    expect_true_or_refused("plan -b", ["d0", path], each(1..=70), :d2, successor)
   })
 }
