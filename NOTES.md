@@ -23,6 +23,7 @@ None.
     without its search, however many folders or files I name.
 12. A file that's seen to change is freed in no row of a plan, and ADDS is never negative.
 13. Naming a file stands for removing that one name. Its other links stay, and so does its folder.
+14. No answer stands for a named path that was found to have become something else.
 
 ## Other rules
 - A folder's own blocks are private to it. Symbolic links, pipes and devices count as files.
@@ -30,6 +31,9 @@ None.
   be selected for `free` or `plan`, since removing it would free nothing behind it.
 - Every named file is looked at before any walk. So one that I may not read is refused even if a
   plan wouldn't have needed it, and so is one that's removed or replaced just as it's looked at.
+- A named file has also become something else if its path now leads to another of its links, as when
+  backups that share it rotate. If several named paths have changed, the first that's found is named.
+  One that can no longer be looked up is refused too.
 - A mount point inside a folder is left out of its totals, with a line on standard error, and
   doesn't make them incomplete, even if it can't be examined. That covers bind mounts of files, and
   folders on another device, such as Btrfs subvolumes. To count a folder, name it too.

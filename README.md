@@ -73,15 +73,20 @@ it's in stays, so that folder's own blocks don't count, and only the search may 
 It has to be a regular file that you may read, with no slash after its name. A symbolic link, a
 pipe, a socket or a device is refused, before any walk. `survey` and `--search` take only folders.
 
-Every command takes `--bytes`, for exact sizes. A total that includes an unreadable folder is marked
-`incomplete`. The exit code is 0 for a full answer, 2 for a wrong argument, and 3 if output was
-lost. Otherwise it's 4 if a plan frees too little. It's 1 if a total is incomplete, a plan met
-trouble in a folder that it dropped, a kept file changed during the search or the search couldn't
-read somewhere that a missing link may be. A closed pipe, as with `| head`, ends it quietly with
-141.
+`free` and `plan` look at each named path again at its turn, and when the selection's last walk
+ends. If it's gone, or isn't the folder or file that it was at the start, as when backups rotate,
+they name it on standard error and give no answer. That covers the paths that a plan dropped, but
+not those whose turn never came.
 
-A folder that's renamed or removed after it was listed, and before the walk reaches it, gets no row.
-Standard error names it, and every total above it is marked.
+Every command takes `--bytes`, for exact sizes. A total that includes an unreadable folder is marked
+`incomplete`. The exit code is 0 for a full answer, 2 for a wrong argument or a named path that has
+changed, and 3 if output was lost. Otherwise it's 4 if a plan frees too little. It's 1 if a total is
+incomplete, a plan met trouble in a folder that it dropped, a kept file changed during the search or
+the search couldn't read somewhere that a missing link may be. A closed pipe, as with `| head`, ends
+it quietly with 141.
+
+A subfolder that's renamed or removed after it was listed, and before the walk reaches it, gets no
+row. Standard error names it, and every total above it is marked.
 
 A folder is too deep if it's more than 4,096 levels below the folder where the walk began, or if its
 path from there is over 32,768 bytes. It's treated as unreadable, even if it's empty: its own blocks
@@ -97,7 +102,9 @@ every file in a folder that's within it counts.
   - A file or a folder is made in, or moved into, a folder that's already been listed. If it came
     from one that hadn't been listed yet, the walk never hears of it.
   - A file or a folder is renamed or replaced just as the folder that it's in is being listed.
-  - Anything changes after the walk has passed it, or after a named file was looked at.
+  - Anything changes after the walk has passed it, or after a named file was looked at. The named
+    paths themselves are watched until the selection's last walk ends.
+  - A name is swapped and put back, or is remade with the same inode number.
 - Bind mounts, if the mount table in /proc is missing or may not be read. The commands still run,
   and warn on standard error that what's mounted inside the folders may be counted.
 - That two spellings are one name, on a disk that ignores case, unless Linux gives the stored
@@ -174,6 +181,7 @@ paths, the printing, warnings and exit codes. The tests:
 - compare each command with a plain model, on generated trees, also when listings repeat names
 - fail each call of a survey, of a selection's walk, of the search and of a plan in turn
 - move or add a link, or move a folder, before each of a command's file operations in turn
+- give a named path to something else at any moment, and expect a true answer or a refusal
 - change a file's links during a walk, even within one tick of the disk's clock
 - rename, remove and replace folders during a walk, and expect each subfolder or a mark
 - try every layout of three nested mounts
@@ -183,4 +191,5 @@ paths, the printing, warnings and exit codes. The tests:
 - time a plan for 10,000 folders against `free`, and 10,000 files against those folders
 
 Bind mounts are tested only against a made-up mount table. A coarse clock, a repeated name, a disk
-that ignores case, changes during a walk and a missing /proc are tested only on a simulated disk.
+that ignores case, an automounter, a missing /proc and most changes during a walk are tested only on
+a simulated disk.

@@ -390,14 +390,8 @@ test "free warns of a link that's made too late for the search to expect it" wit
 // Moving a folder doesn't change the files in it, so only the walk can notice a second visit.
 test "a folder that takes another's name is never counted twice" with scenarios {
   with_empty_disk(() => {
-    results =
-      results_with_change(each("free -b t -s u", "free -b t/a t/b -s u"), :move_folder_ahead)
+    results = results_with_change("free -b t -s u", :move_folder_ahead)
     for result in results {
-      if result.exit_code == 2 {
-        expect result == refusal("t/a: no such file or folder")
-        continue
-      }
-
       freed = result.stdout.words().get(3)?.to_int()
       expect freed is some(bytes) and bytes <= 3 * 4096
       expect result.exit_code == Int(result.stdout.contains("(incomplete)"))
@@ -405,6 +399,18 @@ test "a folder that takes another's name is never counted twice" with scenarios 
     }
 
     expect results.any(result => result.exit_code == 1)  // Some moves came during the walk.
+  })
+}
+
+test "if I named both, the first that's found to have changed is refused" with scenarios {
+  with_empty_disk(() => {
+    set_up(:make_busy_tree)
+    unchanged = run_command("free -b t/a t/b -s u")
+    expect results_with_change("free -b t/a t/b -s u", :move_folder_ahead) == [
+      refusal("t/a: no such file or folder"),
+      refusal("t/b: it has changed since it was read"),
+      unchanged,
+    ]
   })
 }
 
@@ -728,16 +734,10 @@ test "survey and --search still take only folders" with scenarios {
 test "whenever a named file or its folder moves, its one link never passes for two" with scenarios {
   with_empty_disk(() => {
     command = each("free -b t/a/f t -s u", "free -b t t/a/f -s u")
-    results = results_with_change(command, each(:move_link_ahead, :move_folder_ahead))
-    for result in results {
-      if result.exit_code == 2 {
-        expect result == refusal("t/a/f: no such file or folder")
-      } else {
-        expect result.stdout.words().get(3)?.to_int() is some(bytes) and bytes <= 3 * 4096
-      }
-    }
-
-    expect results.any(result => result.exit_code == 1)  // Some moves came during the walk.
+    gone = refusal("t/a/f: no such file or folder")
+    expect results_with_change(command, :move_link_ahead)
+      == [gone, noticed_by_search(), busy_forecast("t/a/f")]
+    expect results_with_change(command, :move_folder_ahead) == [gone, busy_forecast("t/a/f")]
   })
 }
 

@@ -33,6 +33,8 @@ pub fn plan(paths: [Path], needed: Need? = none) -> Plan {
     if verdict_on(taken.selection.tally.totals.private, needed) is :enough { break }
   }
 
+  for target in targets[..taken.parts.size] { target.confirm() }
+
   whole = taken.selection.tally
   verdict = verdict_on(whole.totals.private, needed)
   chosen = if verdict is :enough and needed is some(bytes) {
@@ -80,7 +82,7 @@ type Taken {
 
 fn Taken.add(edit self, target: Target, edit walker: Walker) {
   number = @parts.size
-  @parts.push(Part { path: target.path_text() })
+  @parts.push(Part { path: target.path().display() })
   walker.walk_target(target, step => @take_step(step))
   @problems.append(walker.take_problems())
 

@@ -59,7 +59,7 @@ test "a folder that the walk above it can't reach is named beside it" {
 fn taken_with_change(folders: [Path], change: fn() fails io.Error) -> Taken {
   var walker = Walker.new(), taken = Taken {}
   for number, folder in folders {
-    taken.add(:folder(folder), edit walker)
+    taken.add(examine(folder), edit walker)
     if number == 0 {
       _ = tasks.sleep(1s)  // so that a change gets a later time
       change()

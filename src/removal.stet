@@ -91,6 +91,8 @@ pub fn forecast(selected: [Path], searched: [Path]) -> Forecast {
     walker.walk_target(target, step => selection.take_step(step))
   }
 
+  for target in targets { target.confirm() }
+
   problems = walker.take_problems()
   mounts_left_out = walker.mounts_left_out()
 

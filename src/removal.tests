@@ -68,17 +68,15 @@ test "no folder is listed for a named file, unless there's a link to search for"
 }
 
 test "a named file that's renamed within one tick of the disk's clock isn't taken for two links" {
-  make_file(1024, ["outside/f", "a/new"])
+  make_file(1024, ["outside/f", "a/g"])
+  second = examine(each("a", "a/g"))
   _ = tasks.sleep(1ms * each(0..10))
-  io.rename("a/new", "a/f", durable: false)
+  io.rename("a/g", "a/f", durable: false)
   first = examine("a/f")
+  var walker = Walker.new([first, second]), selection = Selection {}
+  walker.walk_target(first, step => selection.take_step(step))
   io.rename("a/f", "a/g", durable: false)
-  targets = [first, examine(each("a", "a/g"))]
-  var walker = Walker.new(targets), selection = Selection {}
-  for target in targets {
-    walker.walk_target(target, step => selection.take_step(step))
-  }
-
+  walker.walk_target(second, step => selection.take_step(step))
   expect selection.tally.totals.shared == 1024 and selection.changed_files() == ["a/f"]
 }
 

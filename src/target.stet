@@ -8,22 +8,19 @@ import ./mounts { Location, locate }
 import ./tally { FileId, Link }
 import ./walk { link_of, settled_metadata }
 
-// Something to remove.
-pub type Target = folder(Path) | file(NamedFile)
+// Something to remove, as it was at the start.
+pub type Target = folder(NamedFolder) | file(NamedFile)
 
-pub fn Target.path_text(self) -> Text {
+pub fn Target.path(self) -> Path {
   match self {
-    :folder(path) => path.display()
+    :folder(folder) => folder.path
     :file(file) => file.path
   }
 }
 
-pub data NamedFile {
-  path: Text,  // as the user gave it
-  slot: Slot,
-  link: Link,
-  location: Location,
-}
+pub data NamedFolder { path: Path, id: FileId }
+
+pub data NamedFile { path: Path, slot: Slot, link: Link, location: Location }
 
 // One name in one folder, which is what `rm` removes. A path can't stand for that, since many lead
 // to it, and nor can the file's identity, which its other links share.
@@ -32,7 +29,7 @@ pub data Slot { folder: FileId, name: List<u8> }
 pub fn examine(path: Path) -> Target {
   metadata = file_details.metadata(path, follow: false) else fail io.error(path, :missing)
   match metadata.kind {
-    :folder => :folder(path)
+    :folder => :folder(examine_folder(path, metadata))
 
     // Some calls spell the path in their own way when they fail.
     :file => :file(examine_file(path) catch e { fail io.error(path, e.reason) })
@@ -43,16 +40,18 @@ pub fn examine(path: Path) -> Target {
   }
 }
 
+// An automounter puts its disk there only when something looks inside. If that were left to the
+// walk, the folder would seem to have been replaced. The walk reports one that can't be looked in.
+fn examine_folder(path: Path, outside: Metadata) -> NamedFolder {
+  inside = file_details.metadata("{path}/.", follow: false) catch _ { none }
+  NamedFolder { path, id: id_of(inside else outside) }
+}
+
 fn examine_file(path: Path) -> NamedFile {
   if path.display().ends_with("/") { fail io.error(path, :not_folder) }
   given_name = path.name() else fail io.error(path, :changed)  // It ends in . or .. after all.
 
-  // This handle is good for the one name, and can't list the folder.
-  parent = match FileInfo.open_parent(path, :read) {
-    :ok(handle) => handle
-    :failed(reason) => fail io.error(path, reason)
-  }
-
+  parent = open_parent(path)
   folder = file_details.metadata_of(parent)
   metadata = settled_metadata(() => metadata_in(parent, path)) else fail io.error(path, :missing)
   link = link_of(metadata) else fail io.error(path, :too_large)
@@ -69,7 +68,41 @@ fn examine_file(path: Path) -> NamedFile {
     given_name.bytes
   }
 
-  NamedFile { path: path.display(), slot: Slot { folder: id_of(folder), name }, link, location }
+  NamedFile { path, slot: Slot { folder: id_of(folder), name }, link, location }
+}
+
+// Fails if the path is gone, or has come to stand for something else.
+pub fn Target.confirm(self) {
+  match self {
+    :folder(folder) => folder.confirm()
+    :file(file) => file.confirm()
+  } catch e {
+    fail io.error(@path(), e.reason)
+  }
+}
+
+// The kind matters too, since what's made next often gets the inode number of what was removed.
+fn NamedFolder.confirm(self) {
+  metadata = file_details.metadata(@path, follow: false) else fail io.error(@path, :missing)
+  if metadata.kind is not :folder or id_of(metadata) != @id { fail io.error(@path, :changed) }
+}
+
+// Another of the file's links won't do, since removing that wouldn't remove the one that counted.
+fn NamedFile.confirm(self) {
+  parent = open_parent(@path)
+  metadata = metadata_in(parent, @path) else fail io.error(@path, :missing)
+  is_same = metadata.kind is :file
+    and id_of(metadata) == @link.file
+    and id_of(file_details.metadata_of(parent)) == @slot.folder
+  if not is_same { fail io.error(@path, :changed) }
+}
+
+// The handle is good for the one name, and can't list the folder.
+fn open_parent(path: Path) -> OpenFile {
+  match FileInfo.open_parent(path, :read) {
+    :ok(handle) => handle
+    :failed(reason) => fail io.error(path, reason)
+  }
 }
 
 // Looks up the path's last name in `parent`, whatever has become of the folders above it.

@@ -12,7 +12,7 @@ test "a file has its blocks, its count of links and my spelling, and its folder 
   make_file(513, ["a/f", "b/f"])
   file_details.chmod("a", 0o100)
   file = named("b/../a/f")
-  expect file.path == "b/../a/f"
+  expect file.path.display() == "b/../a/f"
   expect file.link.status.bytes == 1024 and file.link.status.link_count == 2
   expect examine("b") is :folder(_)
   expect FileInfo.read_names.calls.is_empty() and FileInfo.read_folder.calls.is_empty()
@@ -67,4 +67,22 @@ test "anything but a folder or a regular file that may be read is refused, by it
 
     panic("{path} was taken")
   }
+}
+
+test "a folder that's mounted by being looked into isn't taken for another" {
+  make_file(1, ["disk/f"])
+  unmounted = file_details.metadata("disk", follow: false) else panic("it was just made")
+  Fs.mount("disk")
+  FileInfo.stat.answer_next(:ok(unmounted))
+  examine("disk").confirm()
+}
+
+test "something of another kind doesn't pass for what had its inode number" {
+  make_file(1, ["a/f"])
+  path = each<Path>("a", "a/f")
+  target = examine(path)
+  var metadata = file_details.metadata(path, follow: false) else panic("it was just made")
+  metadata.kind = :link
+  FileInfo.stat.answer_next(:ok(metadata))
+  expect target.confirm() fails io.Error { reason: :changed, .. }
 }

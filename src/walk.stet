@@ -74,7 +74,7 @@ pub fn Walker.new(targets: [Target] = []) -> Walker {
   var named_files = Map<Slot, Text>()
   for target in targets {
     if target is :file(file) and not named_files.has(file.slot) {
-      named_files[file.slot] = file.path
+      named_files[file.slot] = file.path.display()
     }
   }
 
@@ -132,24 +132,25 @@ pub fn Walker.take_problems(edit self) -> List<Problem> { replace(edit @problems
 // Returns the overlaps so far, and forgets them.
 pub fn Walker.take_overlaps(edit self) -> List<Overlap> { replace(edit @overlaps, []) }
 
-// Walks one of the targets that this walker was made with.
+// Walks one of the targets that this walker was made with. Fails if it isn't what it was.
 pub fn Walker.walk_target<E>(edit self, target: Target, visit: fn(Step) fails E) {
   claim every folder, _ in old @visited { @visited.has(folder) }
   claim every slot in old @met_files { @met_files.has(slot) }
 
+  target.confirm()
   match target {
-    :folder(top) => @walk(top, visit)
+    :folder(folder) => @walk(folder.path, visit, expected: folder.id)
     :file(file) => @walk_file(file, visit)
   }
 }
 
 fn Walker.walk_file<E>(edit self, file: NamedFile, visit: fn(Step) fails E) {
   is_mount_point = @mounts.has_point(file.location) catch reason {
-    return @report(Trail.top(file.path), :failed(reason), visit)
+    return @report(Trail.top(file.path.display()), :failed(reason), visit)
   }
 
   if is_mount_point {
-    @mount_points.push((file.link.file, file.path))
+    @mount_points.push((file.link.file, file.path.display()))
   } else if not @met_files.has(file.slot) {
     @meet_named(file.slot, file.link, visit)
   }
@@ -167,14 +168,16 @@ fn Walker.meet_named<E>(edit self, slot: Slot, link: Link, visit: fn(Step) fails
 }
 
 // Walks `top`, apart from the folders and named files that this walker has already met. Fails if
-// `top` isn't a folder. What can't be read is a step and a problem, and not a failure.
-pub fn Walker.walk<E>(edit self, top: Path, visit: fn(Step) fails E) {
+// `top` isn't a folder, or isn't the expected one. What can't be read is a step and a problem, and
+// not a failure.
+pub fn Walker.walk<E>(edit self, top: Path, visit: fn(Step) fails E, expected: FileId? = none) {
   // A later walk still knows every folder and named file that an earlier one met.
   claim every folder, _ in old @visited { @visited.has(folder) }
   claim every slot in old @met_files { @met_files.has(slot) }
 
   trail = Trail.top(top.display())
   (metadata, opened) = open_top(top)
+  if expected is some(id) and id_of(metadata) != id { fail io.error(top, :changed) }
   if @visited.has(id_of(metadata)) { return }
 
   own_blocks = link_of(metadata) else fail io.error(top, :too_large)
