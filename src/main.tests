@@ -59,6 +59,15 @@ fn make_loose_files() {
   file_details.chmod("secret", 0)
 }
 
+// Names that `rm` would misread, or wouldn't get to in turn.
+fn make_awkward_names() {
+  names = ["a/f", "b/-g", "c/f", "c/sub/f", "c d/f", "keep", "old/f", "..old/f", "v1."]
+  for name in names { make_file(4096, [name]) }
+  for name in ["-f", "-d/f", "-x", "-y z"] { make_file(4096, [name]) }
+  make_file(40_960, ["mon/img", "store/img"])
+  file_details.make_symlink("../store", "mon/store")
+}
+
 // No two of these take the same space, and d1/v is the same file as d2/v.
 fn make_generations() {
   make_file(512, ["d0/v"])
@@ -93,6 +102,7 @@ type Setup =
   | add_closed_folder
   | close_wednesday
   | make_loose_files
+  | make_awkward_names
   | make_generations
   | link_to_moved  // These three take names as arguments.
   | rename
@@ -126,6 +136,7 @@ fn run_setup(program: Str) -> u8 {
     :make_plan_trees => make_plan_trees()
     :close_wednesday => file_details.chmod("wed", 0)
     :make_loose_files => make_loose_files()
+    :make_awkward_names => make_awkward_names()
     :make_generations => make_generations()
     :link_to_moved => file_details.make_symlink("moved", names[0])
     :rename => io.rename(names[0], names[1])
@@ -794,6 +805,52 @@ test "the help says that files can be named" with scenarios {
   with_empty_disk(() => {
     expect run_command(each("free --help", "plan --help")).stdout.contains("folders and files")
   })
+}
+
+// Each row is its ADDS, FREED, KEPT and path.
+fn expect_plan(arguments: Str, rows: [(Int, Int, Int, Str)], removed: Str) {
+  var stdout = "      ADDS       FREED        KEPT  FOLDER\n"
+  for (adds, freed, kept, path) in rows {
+    for size in [adds, freed, kept] { stdout.add("{"{size}".pad_start(10)}  ") }
+    stdout.add("{path}\n")
+  }
+
+  stdout.add("\nRemove: {removed}\n")
+  with_empty_disk(() => {
+    set_up(:make_awkward_names)
+    expect run_command("plan --bytes {arguments}") == CommandResult { stdout }
+  })
+}
+
+test "the Remove line has the real path of one with a .. in it" with scenarios {
+  rows = [(8192, 8192, 0, "a"), (4096, 12_288, 0, "a/../keep")]
+  expect_plan("--need 12288 -- a a/../keep", rows, "a keep")
+}
+
+test "and of one that ends in a dot" with scenarios {
+  rows = [(8192, 8192, 0, "a/."), (8192, 16_384, 0, "b/."), (16_384, 32_768, 0, "c/sub/..")]
+  expect_plan("--need 32768 -- a/. b/. c/sub/..", rows, "a b c")
+}
+
+// The fake disk gives a symbolic link a block.
+test "and of one that goes through a symbolic link" with scenarios {
+  rows = [(4608, 4608, 40_960, "mon"), (40_960, 45_568, 0, "mon/store/img")]
+  expect_plan("mon mon/store/img --need 40K", rows, "mon store/img")
+}
+
+test "no path on the Remove line begins with a dash" with scenarios {
+  rows = [(4096, 4096, 0, "-f"), (8192, 12_288, 0, "old"), (4096, 16_384, 0, "-d/f")]
+  expect_plan("--need 16384 -- -f old -d/f", rows, "./-f old ./-d/f")
+}
+
+test "nor does a real path, and it's quoted as any other" with scenarios {
+  rows = [(4096, 4096, 0, "a/../-x"), (8192, 12_288, 0, "'a/../c d/'"), (4096, 16_384, 0, "'-y z'")]
+  expect_plan("--need 16384 -- a/../-x 'a/../c d/' '-y z'", rows, "./-x 'c d' './-y z'")
+}
+
+test "other dots and dashes are left as I gave them" with scenarios {
+  rows = [(8192, 8192, 0, "./..old/"), (4096, 12_288, 0, "./v1."), (4096, 16_384, 0, "b/-g")]
+  expect_plan("--need 16384 -- ./..old/ ./v1. b/-g", rows, "./..old/ ./v1. b/-g")
 }
 
 table Name | path: Str {

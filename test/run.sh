@@ -87,6 +87,18 @@ for refused in latest odd/pipe socket /dev/null outside/; do
   done
 done
 
+# The Remove line has real paths where it needs them, from the root unless they're below here.
+mkdir mon store
+head -c 40960 /dev/urandom > mon/img
+sync mon/img
+ln mon/img store/img
+ln -s ../store mon/store
+real_top=$(pwd -P)
+expect_exit 0 plan mon mon/store/img --need 40K
+expect_line "Remove: mon store/img"
+(cd mon && expect_exit 0 plan ../store img --need 40K && expect_line "Remove: $real_top/store img")
+(cd mon && expect_exit 0 plan . --need 1 && expect_line "Remove: $real_top/mon")
+
 # A report that can't be written is an error, whether it's lost at its end or on the way.
 expect_lost_output() {
   code=0
