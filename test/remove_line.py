@@ -1,0 +1,80 @@
+#!/usr/bin/env python3
+"""Names random paths by random routes, and gives the Remove line to a real shell and `rm -r`."""
+import os
+import random
+import shutil
+import subprocess
+
+PROGRAM = os.environ["PROGRAM"]
+TOP = os.path.realpath("t")
+NAMES = ["-f", "-r", "--", "-x y", "a", "b c", "..d", "e.", "~", "*", "it's", "$x", "\n", "\udcff"]
+
+
+def space():
+    """The bytes that are allocated below TOP."""
+    paths = [f"{at}/{name}" for at, folders, files in os.walk(TOP) for name in folders + files]
+    return sum({os.lstat(path).st_ino: os.lstat(path).st_blocks * 512 for path in paths}.values())
+
+
+def build(rng):
+    """Returns the folders below TOP, the regular files, and the symbolic links to folders."""
+    folders, files, links = [], [], []
+    os.mkdir(TOP)
+    for kind in ["folder"] * 8 + ["file"] * 10 + ["hard link"] * 6 + ["symbolic link"] * 8:
+        path = f"{rng.choice([TOP] + folders)}/{rng.choice(NAMES)}"
+        if os.path.lexists(path):
+            continue
+        if kind == "folder":
+            os.mkdir(path)
+            folders.append(path)
+        elif kind == "symbolic link":
+            os.symlink(os.path.relpath(rng.choice(folders), os.path.dirname(path)), path)
+            links.append(path)
+        elif kind == "hard link":
+            os.link(rng.choice(files), path)
+            files.append(path)
+        else:
+            with open(path, "wb") as file:
+                file.write(rng.randbytes(rng.randrange(4096, 20_000)))
+                file.flush()
+                os.fsync(file.fileno())
+            files.append(path)
+    return folders, files, links
+
+
+def spell(rng, path, here, stops):
+    """A path from `here` that calls at up to two of `stops` on the way."""
+    parts = []
+    for stop in rng.sample(stops, rng.choice([0, 0, 1, 2])) + [path]:
+        is_absolute = not parts and rng.random() < 0.2
+        parts.append(stop if is_absolute else os.path.relpath(stop, here))
+        here = os.path.realpath(stop)
+    ending = rng.choice(["", "", "/", "/.", "/./", "/.//"]) if os.path.isdir(path) else ""
+
+    # A folder that's reached by a link has to be named from inside, or it's the link that's named.
+    if parts[-1] == "." and len(parts) > 1:
+        ending = ""
+    return rng.choice(["/", "//"]).join(parts) + ending
+
+
+def plan(here, *arguments):
+    done = subprocess.run([PROGRAM, "plan", "-b", *arguments], cwd=here, capture_output=True)
+    assert done.returncode == 0 and done.stderr == b"", (arguments, done.stderr)
+    return done.stdout.splitlines()
+
+
+for seed in range(150):
+    print("seed", seed)
+    rng = random.Random(seed)
+    folders, files, links = build(rng)
+    here = rng.choice([TOP, rng.choice(folders)])
+    named = [spell(rng, path, here, folders + links) for path in rng.sample(folders + files, 6)]
+    most = int(plan(here, "--", *named)[-1].split()[1])
+    if most > 0:
+        need = rng.choice([most, rng.randint(1, most)])
+        *_, last_row, _, line = plan(here, "--need", str(need), "--", *named)
+        before = space()
+        command = line.replace(b"Remove:", b"rm -r", 1)
+        subprocess.run(["bash", "-c", command], cwd=here, check=True, stdin=subprocess.DEVNULL)
+        assert before - space() == int(last_row.split()[1]) >= need, line
+    shutil.rmtree(TOP)
