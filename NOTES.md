@@ -16,8 +16,9 @@ None.
 7. No total passes for complete if it leaves out a subfolder that the walk listed, unless that's a
    mount.
 8. However far a chain of folders goes past the walk's limit, it costs no more time or memory.
-9. Removing what's after `Remove:` frees at least the size that I need. If all could be read,
-   leaving out any one of them frees less than that.
+9. On a tree that holds still and that I may remove, `rm -r` with the `Remove:` line, as printed,
+   frees what was promised, which is at least the size that I need. If all could be read, leaving
+   out any one of its paths frees less than that size.
 10. On a readable tree that holds still, every row of a plan agrees with `free`.
 11. A plan walks no folder twice, and none after it has enough. It takes about as long as one `free`
     without its search, however many folders or files I name.
@@ -71,5 +72,9 @@ None.
 - When a plan counts its devices, a named file is on that of the folder that it's in.
 - If a folder is moved from one that a plan has walked to one that it hasn't yet, it counts where it
   was first met. It's named on standard error, and marks the rows that include its new place.
+- The working folder isn't below itself, so on the `Remove:` line `.` is spelled from the root.
+- A path that leads through /proc into a container has no real path here. A plan that would have to
+  print one from the root is refused.
+- `/./` in an argument is read as `/`. So `a/./` is `a/` everywhere, which `rm` takes as it is.
 - Each letter of a SIZE's unit may be in either case. It may have any number of digits.
 - Paths are quoted as a shell reads them, with `$'…'` for control characters and invalid UTF-8.

@@ -60,6 +60,11 @@ bytes, or ends in K, M, G or T for powers of 1,024, as in `500m` or `1.5GiB`. It
 whole byte, and is at most `1000000T`. A plan goes by what could be counted. Standard error names
 any trouble, even in a folder that was dropped, and says if several devices are added together.
 
+The `Remove:` line can be pasted after `rm -r`. There, a path that goes through a symbolic link, has
+a `..` part or ends in a `.` part is printed as its real path: from the working folder if it's below
+that, and otherwise from the root. If that can't be worked out, the plan is refused with exit code
+2. A path that begins with a dash gets `./` before it. The table keeps your spelling.
+
 Naming a file, to `free` or `plan`, stands for removing that name, as `rm` would. The folder that
 it's in stays, so that folder's own blocks don't count, and only the search may walk it.
 
@@ -152,7 +157,8 @@ Proved of how `plan --need` chooses among the folders and files that it took (sr
 The rest of `plan` is only tested:
 - what the choice is given: SIZE, the links in each folder or file, and which is inside which
 - that it stops as soon as it has enough, and drops from the last one back
-- the rows, with their totals and marks, and that the `Remove:` line names just what was chosen
+- the rows, with their totals and marks, and that the `Remove:` line names just what was chosen, in
+  a way that `rm` can use
 
 Proved of parts of the walk:
 - A size is the allocated blocks that the system reported. That it was asked about the right file is
@@ -188,8 +194,9 @@ paths, the printing, warnings and exit codes. The tests:
 - try chains of folders that end on either side of the limit, and far past it
 - delete random selections and plans from a real disk to see what survives, and write to a full
   device
+- name paths by random routes, and give the `Remove:` line to a real shell and `rm -r`
 - time a plan for 10,000 folders against `free`, and 10,000 files against those folders
 
-Bind mounts are tested only against a made-up mount table. A coarse clock, a repeated name, a disk
+Bind mounts and containers are tested only against a made-up mount table. A coarse clock, a repeated name, a disk
 that ignores case, an automounter, a missing /proc and most changes during a walk are tested only on
 a simulated disk.

@@ -202,6 +202,7 @@ fn World.expect_plan(self, folders: [Text], needed: Need) {
   }
 
   expect found.verdict == :enough and found.rows == @plan_rows(left)
+  expect found.to_remove == left.map(path => at(path).display())
 
   // Whatever the steps, these are enough, and none is removed for nothing.
   expect @totals(left).private >= needed

@@ -54,6 +54,13 @@ pub fn MountTable.has_point(self, location: Location) -> Bool {
   }
 }
 
+// Whether `location` is on a mount that this process doesn't have. In a chroot, the table has the
+// root's mount only as the parent of others.
+pub fn MountTable.is_foreign(self, location: Location) -> Bool {
+  :known(_, some(id)) = location else return false
+  not @mounts.is_empty() and not @mounts.any(mount => mount.id == id or mount.parent == id)
+}
+
 // The table also has mounts that later ones have covered. The folder's own mount tells them apart,
 // if the kernel is new enough to give it.
 fn MountTable.points_inside(self, folder: [u8], mount_id: Int?) -> Set<List<u8>> {

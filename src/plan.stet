@@ -3,6 +3,7 @@ import io
 import ./choice { Choice, Part, all_of, drop_spare }
 import ./need { Need }
 import ./removal { Selection }
+import ./spelling
 import ./tally { FileId, Link, Status, Tally, Totals }
 import ./target { Target, examine }
 import ./walk { Problem, Step, Top, Walker }
@@ -15,8 +16,9 @@ pub type Verdict = no_need | enough | short_by(i128)
 pub data Plan {
   rows: List<Row>,
   verdict: Verdict,
-  is_complete: Bool,    // whether all that was walked could be counted, even what has no row
-  changed: List<Text>,  // files whose links couldn't be counted, which are freed in no row
+  to_remove: List<Text>,  // if there's enough, the rows' paths as `rm` needs them
+  is_complete: Bool,      // whether all that was walked could be counted, even what has no row
+  changed: List<Text>,    // files whose links couldn't be counted, which are freed in no row
   problems: List<Problem>,
   mounts_left_out: List<Text>,
   mount_table_failure: io.Error?,
@@ -33,8 +35,6 @@ pub fn plan(paths: [Path], needed: Need? = none) -> Plan {
     if verdict_on(taken.selection.tally.totals.private, needed) is :enough { break }
   }
 
-  for target in targets[..taken.parts.size] { target.confirm() }
-
   whole = taken.selection.tally
   verdict = verdict_on(whole.totals.private, needed)
   chosen = if verdict is :enough and needed is some(bytes) {
@@ -43,9 +43,20 @@ pub fn plan(paths: [Path], needed: Need? = none) -> Plan {
     all_of(taken.parts)
   }
 
+  var to_remove = List<Text>()
+  for number, removed_with in chosen {
+    if verdict is :enough and removed_with == number {
+      to_remove.push(spelling.for_rm(targets[number].path(), walker.mounts))
+    }
+  }
+
+  // This comes last, or a real path could be that of something which had just taken the name.
+  for target in targets[..taken.parts.size] { target.confirm() }
+
   Plan {
     rows: rows_of(taken.parts, chosen, whole),
     verdict,
+    to_remove,
     is_complete: whole.totals.is_complete,
     changed: taken.selection.changed_files(),
     problems: taken.problems,

@@ -60,7 +60,7 @@ pub fn write_plan<E>(found: Plan, units: Units, add: fn([u8]) fails E) {
   write_plan_table(found.rows, units, add)
   match found.verdict {
     :no_need => {}
-    :enough => add("\nRemove: {found.rows.map(row => path_text(row.path)).join(" ")}\n")
+    :enough => add("\nRemove: {found.to_remove.map(path => path_text(path)).join(" ")}\n")
     :short_by(bytes) => {
       is_complete = found.rows[found.rows.size - 1].totals.is_complete
       add("\nNot enough: short by {size_text(bytes, units)}{mark_after_size(is_complete)}\n")

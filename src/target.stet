@@ -98,7 +98,7 @@ fn NamedFile.confirm(self) {
 }
 
 // The handle is good for the one name, and can't list the folder.
-fn open_parent(path: Path) -> OpenFile {
+pub fn open_parent(path: Path) -> OpenFile {
   match FileInfo.open_parent(path, :read) {
     :ok(handle) => handle
     :failed(reason) => fail io.error(path, reason)

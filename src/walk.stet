@@ -58,7 +58,7 @@ pub data Overlap { path: Trail, inner: Top }
 pub type Walker {
   pub readonly problems: List<Problem> = [],
   pub wanted_devices: Set<Int> = Set(),  // a mounted folder on one of these is entered after all
-  mounts: MountTable,
+  pub readonly mounts: MountTable,
   mount_points: List<(FileId?, Text)> = [],  // those left out. Some can't be examined.
   tops: Set<FileId> = Set(),
   overlaps: List<Overlap> = [],

@@ -99,6 +99,14 @@ expect_line "Remove: mon store/img"
 (cd mon && expect_exit 0 plan ../store img --need 40K && expect_line "Remove: $real_top/store img")
 (cd mon && expect_exit 0 plan . --need 1 && expect_line "Remove: $real_top/mon")
 
+# A real path of over 4,096 bytes can't be worked out, which matters only if the line needs it.
+name=$(printf '%0200d' 0)
+below=$(printf "/$name%.0s" $(seq 19))
+mkdir "$name"
+(cd "$name" && mkdir -p "$name$below" && ln -s "$name" link \
+  && expect_exit 2 plan "link$below" --need 1 && [ ! -s out ] && grep -qF "link$below: " err \
+  && expect_exit 1 plan "$name$below" --need 1 && expect_line "Remove: $name$below")
+
 # A report that can't be written is an error, whether it's lost at its end or on the way.
 expect_lost_output() {
   code=0
