@@ -94,3 +94,16 @@ expect_refusal("z", "free z big", "rm -r z; ln -s big z", LOOSE)
 expect_refusal("small", "plan small big z --need 8M", "rm small", {**LOOSE, "small": 1})
 code, output, errors = run("plan big z --need 1", "mv z moved", LOOSE)
 assert (code, errors) == (0, "") and output.endswith("\nRemove: big\n"), (code, output, errors)
+
+# A named file counts as it is at its turn.
+LINK = "mkdir keep; ln img keep/img"
+code, output, errors = run("free big img", LINK, LOOSE)
+assert (code, errors) == (0, ""), (code, errors)
+kept = ["Would be kept: 8.0 MiB", "", "Other links keep 1 file alive:", "8.0 MiB img"]
+lines = [" ".join(line.split()) for line in output.splitlines()]
+assert lines[1:] == kept + ["kept by ./keep/img"], output
+
+code, output, errors = run("plan big img --need 8M", LINK, LOOSE)
+assert (code, errors) == (4, ""), (code, output, errors)
+row = output.splitlines()[2].split()
+assert row[:2] == ["0", "B"] and row[4:] == ["8.0", "MiB", "img"], output
