@@ -312,3 +312,33 @@ test "nor is it counted if that can't be told" {
   (steps, walker) = steps_of(["f"])
   expect steps == ["?"] and walker.problems == [Problem { path: "f", reason: :failed(:other) }]
 }
+
+type FileChange = link(u8) | unlink(u8) | grow | truncate | close
+
+fn make(change: FileChange) {
+  match change {
+    :link(number) => file_details.make_hard_link("t/f", at("u/{number % 3}"))
+    :unlink(number) => io.remove(at("u/{number % 3}"))
+    :grow => io.open_to_write("t/f").add("x".repeat(512))
+    :truncate => io.open_to_write("t/f").resize(0)
+    :close => file_details.chmod("t/f", 0)
+  } catch io.Error { reason: :exists | :denied, .. } {}
+}
+
+test "a named file counts as it is when it's met, whatever it was at the start" (
+  is_after_its_folder: Bool,
+  changes: List<FileChange>,
+) {
+  make_file(1024, ["t/f", "u/0"])
+  paths: List<Path> = if is_after_its_folder { ["t", "t/f"] } else { ["t/f", "t"] }
+  targets = paths.map(path => examine(path))
+  var walker = Walker.new(targets), met = List<Link>()
+  _ = tasks.sleep(1s)  // so that a change gets a later time
+  for change in changes { make(change) }
+  for target in targets {
+    walker.walk_target(target, step => if step is :file(_, link) { met.push(link) })
+  }
+
+  now = file_details.metadata("t/f", follow: false) else panic("its own name stays")
+  expect met.size == 1 and met.first() == link_of(now)
+}
