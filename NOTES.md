@@ -31,7 +31,8 @@ None.
 - Symbolic links in a tree aren't followed. One can name the folder to survey or search, but can't
   be selected for `free` or `plan`, since removing it would free nothing behind it.
 - Every named file is looked at before any walk. So one that I may not read is refused even if a
-  plan wouldn't have needed it, and so is one that's removed or replaced just as it's looked at.
+  plan wouldn't have needed it, and so is one that's removed just as it's looked at. One that I may
+  no longer read when its turn comes still counts.
 - A named file has also become something else if its path now leads to another of its links, as when
   backups that share it rotate. If several named paths have changed, the first that's found is named.
   One that can no longer be looked up is refused too.

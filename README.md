@@ -76,7 +76,8 @@ it's in stays, so that folder's own blocks don't count, and only the search may 
     Remove: backups/mon/db backups/tue/db
 
 It has to be a regular file that you may read, with no slash after its name. A symbolic link, a
-pipe, a socket or a device is refused, before any walk. `survey` and `--search` take only folders.
+pipe, a socket or a device is refused, before any walk. The file counts as it is at its turn, or
+when a folder's walk first meets it. `survey` and `--search` take only folders.
 
 `free` and `plan` look at each named path again at its turn, and when the selection's last walk
 ends. If it's gone, or isn't the folder or file that it was at the start, as when backups rotate,
@@ -107,8 +108,7 @@ every file in a folder that's within it counts.
   - A file or a folder is made in, or moved into, a folder that's already been listed. If it came
     from one that hadn't been listed yet, the walk never hears of it.
   - A file or a folder is renamed or replaced just as the folder that it's in is being listed.
-  - Anything changes after the walk has passed it, or after a named file was looked at. The named
-    paths themselves are watched until the selection's last walk ends.
+  - Anything changes after it was counted. Only the named paths themselves are looked at again.
   - A name is swapped and put back, or is remade with the same inode number.
 - Bind mounts, if the mount table in /proc is missing or may not be read. The commands still run,
   and warn on standard error that what's mounted inside the folders may be counted.

@@ -5,8 +5,7 @@ import system { OpenFile }
 import unix { FileInfo, Metadata }
 import ./descent { id_of }
 import ./mounts { Location, locate }
-import ./tally { FileId, Link }
-import ./walk { link_of, settled_metadata }
+import ./tally { FileId }
 
 // Something to remove, as it was at the start.
 pub type Target = folder(NamedFolder) | file(NamedFile)
@@ -20,7 +19,8 @@ pub fn Target.path(self) -> Path {
 
 pub data NamedFolder { path: Path, id: FileId }
 
-pub data NamedFile { path: Path, slot: Slot, link: Link, location: Location }
+// Its size and its links aren't kept, since they may change before its turn.
+pub data NamedFile { path: Path, id: FileId, slot: Slot, location: Location }
 
 // One name in one folder, which is what `rm` removes. A path can't stand for that, since many lead
 // to it, and nor can the file's identity, which its other links share.
@@ -53,12 +53,11 @@ fn examine_file(path: Path) -> NamedFile {
 
   parent = open_parent(path)
   folder = file_details.metadata_of(parent)
-  metadata = settled_metadata(() => metadata_in(parent, path)) else fail io.error(path, :missing)
-  link = link_of(metadata) else fail io.error(path, :too_large)
+  id = id_of(metadata_in(parent, path))
 
   // This is what refuses a file that may not be read, though none of it is.
   file = file_details.open_regular_file(path)
-  if id_of(file_details.metadata_of(file)) != link.file { fail io.error(path, :changed) }
+  if id_of(file_details.metadata_of(file)) != id { fail io.error(path, :changed) }
 
   // A disk that ignores case has several spellings of one name.
   location = locate(file.handle)
@@ -68,33 +67,32 @@ fn examine_file(path: Path) -> NamedFile {
     given_name.bytes
   }
 
-  NamedFile { path, slot: Slot { folder: id_of(folder), name }, link, location }
+  NamedFile { path, id, slot: Slot { folder: id_of(folder), name }, location }
 }
 
 // Fails if the path is gone, or has come to stand for something else.
 pub fn Target.confirm(self) {
   match self {
     :folder(folder) => folder.confirm()
-    :file(file) => file.confirm()
-  } catch e {
-    fail io.error(@path(), e.reason)
+    :file(file) => _ = file.look_up()
   }
 }
 
 // The kind matters too, since what's made next often gets the inode number of what was removed.
-fn NamedFolder.confirm(self) {
+pub fn NamedFolder.confirm(self) {
   metadata = file_details.metadata(@path, follow: false) else fail io.error(@path, :missing)
   if metadata.kind is not :folder or id_of(metadata) != @id { fail io.error(@path, :changed) }
 }
 
-// Another of the file's links won't do, since removing that wouldn't remove the one that counted.
-fn NamedFile.confirm(self) {
+// Returns the file as it is now, or fails if something else has its path. Another of its links
+// won't do, since removing that wouldn't remove the one that counted.
+pub fn NamedFile.look_up(self) -> Metadata {
   parent = open_parent(@path)
-  metadata = metadata_in(parent, @path) else fail io.error(@path, :missing)
-  is_same = metadata.kind is :file
-    and id_of(metadata) == @link.file
-    and id_of(file_details.metadata_of(parent)) == @slot.folder
+  folder = file_details.metadata_of(parent) catch e { fail io.error(@path, e.reason) }
+  metadata = metadata_in(parent, @path)
+  is_same = metadata.kind is :file and id_of(metadata) == @id and id_of(folder) == @slot.folder
   if not is_same { fail io.error(@path, :changed) }
+  metadata
 }
 
 // The handle is good for the one name, and can't list the folder.
@@ -106,10 +104,9 @@ pub fn open_parent(path: Path) -> OpenFile {
 }
 
 // Looks up the path's last name in `parent`, whatever has become of the folders above it.
-fn metadata_in(parent: OpenFile, path: Path) -> Metadata? {
+fn metadata_in(parent: OpenFile, path: Path) -> Metadata {
   match FileInfo.stat(:in_parent(parent.id(), path), follow: false) {
     :ok(metadata) => metadata
-    :failed(:missing) => none
     :failed(reason) => fail io.error(path, reason)
   }
 }

@@ -13,7 +13,7 @@ test "a file has its blocks, its count of links and my spelling, and its folder 
   file_details.chmod("a", 0o100)
   file = named("b/../a/f")
   expect file.path.display() == "b/../a/f"
-  expect file.link.status.bytes == 1024 and file.link.status.link_count == 2
+  expect file.look_up().blocks == 2 and file.look_up().links == 2
   expect examine("b") is :folder(_)
   expect FileInfo.read_names.calls.is_empty() and FileInfo.read_folder.calls.is_empty()
 }

@@ -137,22 +137,26 @@ pub fn Walker.walk_target<E>(edit self, target: Target, visit: fn(Step) fails E)
   claim every folder, _ in old @visited { @visited.has(folder) }
   claim every slot in old @met_files { @met_files.has(slot) }
 
-  target.confirm()
   match target {
-    :folder(folder) => @walk(folder.path, visit, expected: folder.id)
+    :folder(folder) => {
+      folder.confirm()
+      @walk(folder.path, visit, expected: folder.id)
+    }
     :file(file) => @walk_file(file, visit)
   }
 }
 
 fn Walker.walk_file<E>(edit self, file: NamedFile, visit: fn(Step) fails E) {
+  metadata = settled_metadata(() => file.look_up()) else fail io.error(file.path, :changed)
+  link = link_of(metadata) else fail io.error(file.path, :too_large)
   is_mount_point = @mounts.has_point(file.location) catch reason {
     return @report(Trail.top(file.path.display()), :failed(reason), visit)
   }
 
   if is_mount_point {
-    @mount_points.push((file.link.file, file.path.display()))
+    @mount_points.push((file.id, file.path.display()))
   } else if not @met_files.has(file.slot) {
-    @meet_named(file.slot, file.link, visit)
+    @meet_named(file.slot, link, visit)
   }
 }
 
@@ -341,7 +345,7 @@ fn failure_at(path: Trail, reason: FsError) -> io.Error { io.Error { path: path.
 // A link that's renamed and met again is noticed by its file's time of change. But a second change
 // in the same tick leaves that time alone. So this waits out the tick, and sees that the link is
 // still here. It returns the first metadata, which then differs from any later if the file changed.
-pub fn settled_metadata(look_up: fn() -> Metadata? fails io.Error) -> Metadata? {
+fn settled_metadata(look_up: fn() -> Metadata? fails io.Error) -> Metadata? {
   asked_at = Clock.now()
   metadata = try look_up()
   if metadata.kind is :folder or metadata.links <= 1 { return metadata }
@@ -393,7 +397,7 @@ fn Bounds.is_in_table(self, relative_path: [u8]) -> Bool {
 }
 
 // Returns none if the file system reports an impossible number of blocks.
-pub fn link_of(metadata: Metadata) -> Link? {
+fn link_of(metadata: Metadata) -> Link? {
   // A size is the blocks that are allocated, whatever the file's length.
   claim (result is not none) == (0 <= metadata.blocks * 512 <= Int.max_value())
   claim if result is some(link) { link.status.bytes == metadata.blocks * 512 }
