@@ -1,6 +1,9 @@
 // The command line of wouldfree.
 import cli
+import file_details
 import io
+import unix { FileInfo }
+import ./mounts
 import ./need { Need }
 import ./plan
 import ./removal
@@ -10,6 +13,25 @@ import ./walk { Problem }
 
 // The program only looks. It never changes or deletes anything.
 claim never uses files except [files.read]
+
+// Opening a file would break another program's lease on it. So it opens only folders and the mount
+// table, and the rest of these calls just look up a name.
+claim never uses files except [
+  io.Folder.open_to_read,
+  io.Folder.subfolder,
+  mounts.MountTable.read,
+  file_details.metadata,
+  file_details.metadata_in,
+  file_details.metadata_of,
+  io.is_same_file,
+  io.real_path,
+  FileInfo.check_access,
+  FileInfo.id_of,
+  FileInfo.open_parent,
+  FileInfo.read_names,
+  FileInfo.real_path_of,
+  FileInfo.stat,
+]
 
 // Shows what deleting folders would free, when files have hard links.
 data Options {
