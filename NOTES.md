@@ -1,7 +1,8 @@
 # Notes
 
 ## Open questions
-None.
+- Without /proc, the program can't ask whether I may read a named file, short of opening it, which
+  would break a lease. There it counts the file, and doesn't refuse it. Is that right?
 
 ## Rules that must always hold
 1. I'm never promised space that a link would keep: a file counts as freed, or as private, only when
@@ -25,6 +26,7 @@ None.
 12. A file that's seen to change is freed in no row of a plan, and ADDS is never negative.
 13. Naming a file stands for removing that one name. Its other links stay, and so does its folder.
 14. No answer stands for a named path that was found to have become something else.
+15. Looking at a file never breaks a lease on it.
 
 ## Other rules
 - A folder's own blocks are private to it. Symbolic links, pipes and devices count as files.

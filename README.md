@@ -112,8 +112,9 @@ every file in a folder that's within it counts.
   - A name is swapped and put back, or is remade with the same inode number.
 - Bind mounts, if the mount table in /proc is missing or may not be read. The commands still run,
   and warn on standard error that what's mounted inside the folders may be counted.
+- Whether you may read a named file, if /proc is missing. It's then counted, and not refused.
 - That two spellings are one name, on a disk that ignores case, unless Linux gives the stored
-  spelling for an open file. Spell a file as `ls` does there, or its one link may count as two.
+  spelling in its real path. Spell a file as `ls` does there, or its one link may count as two.
 - Anything by a relative path, from a working folder whose own path is over 4,096 bytes.
 
 On a million files with three links each, `survey` or `free` took 6 to 8 s, where `du` took 5 s. It
@@ -171,7 +172,8 @@ share one record with nothing missing, that a folder or a file is found there ho
 or reached, and that what's in a folder is skipped the second time. So is which arguments are
 refused (src/target.stet).
 
-The compiler also checks that the program uses no call that changes a file.
+The compiler also checks that the program uses no call that changes a file, and none that opens one
+other than the mount table. That the calls which it does use leave a lease alone is only tested.
 
 Proved of the limit (src/descent.stet): the walk never goes into a folder that's too deep, by its
 own count of levels and bytes. That it counts those rightly, goes into every other folder and marks
@@ -195,6 +197,7 @@ paths, the printing, warnings and exit codes. The tests:
 - delete random selections and plans from a real disk to see what survives, and write to a full
   device
 - name paths by random routes, and give the `Remove:` line to a real shell and `rm -r`
+- hold write leases on files while each command looks at them
 - time a plan for 10,000 folders against `free`, and 10,000 files against those folders
 
 Bind mounts and containers are tested only against a made-up mount table. A coarse clock, a repeated name, a disk

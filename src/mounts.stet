@@ -23,7 +23,8 @@ pub fn MountTable.read() -> MountTable {
   parse(text) else fail io.error(path, :invalid)
 }
 
-// Where the kernel says that an open file or folder is, in the table's terms.
+// Where the kernel says that a file or a folder is, in the table's terms. A file has the mount of
+// the folder that it's in.
 pub type Location = known(real_path: List<u8>, mount_id: Int?) | unknown(FsError)
 
 pub fn locate(handle: OpenFile) -> Location {
@@ -33,6 +34,17 @@ pub fn locate(handle: OpenFile) -> Location {
   }
 
   :known(real_path, if FileInfo.id_of(handle) is :ok(identity) { identity.mount } else { none })
+}
+
+// `parent` is the folder that the file is in. The file itself isn't opened.
+pub fn locate_file(path: Path, parent: OpenFile) -> Location {
+  match locate(parent) {
+    :known(_, mount_id) => {
+      real_path = io.real_path(path) catch e { return :unknown(e.reason) }
+      :known(system.raw_name_bytes(real_path), mount_id)
+    }
+    :unknown(reason) => :unknown(reason)
+  }
 }
 
 // Returns the mount points below `top`, as paths from there.
@@ -48,8 +60,9 @@ pub fn MountTable.points_below(self, top: io.Folder) -> Set<List<u8>> {
 pub fn MountTable.has_point(self, location: Location) -> Bool {
   if @mounts.is_empty() { return false }
   match location {
-    :known(real_path, mount_id) =>
-      @mounts.any(mount => mount.point == real_path and (mount_id is none or mount_id == mount.id))
+    :known(real_path, mount_id) => @mounts.any(
+      mount => mount.point == real_path and (mount_id is none or mount_id == mount.parent)
+    )
     :unknown(reason) => fail reason
   }
 }

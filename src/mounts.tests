@@ -23,9 +23,9 @@ test "a covered mount is ignored, if the folder's own mount is known" {
   expect points("/srv2", none) == ["covered"]
 }
 
-test "a file is a mount point only if the table has its path, and its mount if that's known" {
+test "a file is a mount point only if the table has its path, on its folder's mount if known" {
   mounts = parse(sample) else panic("the sample is well formed")
-  expect mounts.has_point(:known(copy "/srv/jail/hosts".bytes, each<Int?>(21, none)))
+  expect mounts.has_point(:known(copy "/srv/jail/hosts".bytes, each<Int?>(20, none)))
   expect not mounts.has_point(:known(copy "/etc/hosts".bytes, 20))
   expect not mounts.has_point(:known(copy "/srv2/covered".bytes, 24))
 }

@@ -4,7 +4,7 @@ import io
 import system { OpenFile }
 import unix { FileInfo, Metadata }
 import ./descent { id_of }
-import ./mounts { Location, locate }
+import ./mounts { Location, locate_file }
 import ./tally { FileId }
 
 // Something to remove, as it was at the start.
@@ -55,12 +55,11 @@ fn examine_file(path: Path) -> NamedFile {
   folder = file_details.metadata_of(parent)
   id = id_of(metadata_in(parent, path))
 
-  // This is what refuses a file that may not be read, though none of it is.
-  file = file_details.open_regular_file(path)
-  if id_of(file_details.metadata_of(file)) != id { fail io.error(path, :changed) }
+  // Without /proc the system can't be asked. Nothing is read, so the totals are right either way.
+  if FileInfo.check_access(path, :read) is :failed(reason) { fail io.error(path, reason) }
 
   // A disk that ignores case has several spellings of one name.
-  location = locate(file.handle)
+  location = locate_file(path, parent)
   name = if location is :known(real_path, _) and real_path.cut_last('/') is (_, some(last)) {
     copy last
   } else {

@@ -39,6 +39,12 @@ test "a file has the same slot without /proc" {
   expect named("a/f").slot == usual
 }
 
+test "nor is it refused if the system can't say whether I may read it" {
+  make_file(1, ["a/f"])
+  FileInfo.check_access.answer_next(:unsupported)
+  expect examine("a/f") is :file(_)
+}
+
 test "anything but a folder or a regular file that may be read is refused, by its name" {
   for name in ["a/f", "secret", "closed/f"] { make_file(1, [name]) }
   file_details.make_symlink("a/f", "latest")
