@@ -60,7 +60,9 @@
 - A file that changes between two of its links, or is met more often than it has links, counts as
   shared, and makes the totals that include both meetings incomplete.
 - The walk waits up to 25 ms at a file with several links that has only just changed, or a second on
-  a disk whose times are whole seconds, so that a further change would show.
+  a disk whose times are whole seconds, so that a further change would show. It doesn't wait
+  again for a later change. A link that it meets so soon after one is taken to differ from all the
+  file's others, so the totals that include it and another are incomplete.
 - If a kept file has changed by the time the search meets it, the totals stand and it's still
   listed, but standard error says that it may have other links.
 - Kept files are listed largest first, each under the first of its names in the selection. A name

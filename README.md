@@ -191,6 +191,7 @@ paths, the printing, warnings and exit codes. The tests:
 - move or add a link, or move a folder, before each of a command's file operations in turn
 - give a named path to something else at any moment, and expect a true answer or a refusal
 - change a file's links during a walk, even within one tick of the disk's clock
+- keep changing files during a walk, and expect at most one short wait for each
 - rename, remove and replace folders during a walk, and expect each subfolder or a mark
 - try every layout of three nested mounts
 - try chains of folders that end on either side of the limit, and far past it

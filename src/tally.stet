@@ -16,6 +16,10 @@ pub data Status {
   bytes: ByteCount,  // allocated, which a sparse file's length isn't
   link_count: Int,
   changed: FileTime,  // moves on when a link is made, renamed or removed
+
+  // If `changed` was too recent to show a further change, a number that no other look at the file
+  // has. So this status differs from every other, as it might have.
+  unsettled: Size? = none,
 }
 
 // One name of a file.

@@ -66,6 +66,7 @@ pub type Walker {
   visited: Map<FileId, Int> = Map(),  // the number of the walk that entered each folder
   named_files: Map<Slot, Text>,       // as the user first spelled each
   met_files: Set<Slot> = Set(),       // those of them that have been reported
+  settler: Settler = Settler {},
 }
 
 // It has to know the named files from the start, since a folder's walk may get to one first. That a
@@ -147,8 +148,9 @@ pub fn Walker.walk_target<E>(edit self, target: Target, visit: fn(Step) fails E)
 }
 
 fn Walker.walk_file<E>(edit self, file: NamedFile, visit: fn(Step) fails E) {
-  metadata = settled_metadata(() => file.look_up()) else fail io.error(file.path, :changed)
-  link = link_of(metadata) else fail io.error(file.path, :too_large)
+  (metadata, unsettled) =
+    @settler.look(() => file.look_up()) else fail io.error(file.path, :changed)
+  link = link_of(metadata, unsettled) else fail io.error(file.path, :too_large)
   is_mount_point = @mounts.has_point(file.location) catch reason {
     return @report(Trail.top(file.path.display()), :failed(reason), visit)
   }
@@ -256,7 +258,7 @@ fn Walker.examine_file<E>(
   visit: fn(Step) fails E,
 ) {
   // A file that was removed since the listing holds no space.
-  metadata = settled_metadata(() => descent.metadata_of(path.name)) else return
+  (metadata, unsettled) = @settler.look(() => descent.metadata_of(path.name)) else return
   if metadata.kind is :folder { fail failure_at(path, :changed) }
 
   // Its device says nothing, since an overlay gives each file that of the layer it's in.
@@ -265,7 +267,7 @@ fn Walker.examine_file<E>(
     return
   }
 
-  link = link_of(metadata) else fail failure_at(path, :too_large)
+  link = link_of(metadata, unsettled) else fail failure_at(path, :too_large)
   slot = @named_slot(descent.folder_id(), path.name) else return visit(:file(path, link))
   if @met_files.has(slot) {
     @overlaps.push(Overlap { path, inner: :file(slot) })
@@ -343,22 +345,36 @@ fn open_subfolder(edit descent: Descent, path: Trail, id: FileId) -> (Metadata, 
 fn failure_at(path: Trail, reason: FsError) -> io.Error { io.Error { path: path.name, reason } }
 
 // A link that's renamed and met again is noticed by its file's time of change. But a second change
-// in the same tick leaves that time alone. So this waits out the tick, and sees that the link is
-// still here. It returns the first metadata, which then differs from any later if the file changed.
-fn settled_metadata(look_up: fn() -> Metadata? fails io.Error) -> Metadata? {
+// in the same tick leaves that time alone. So a look at a file that has just changed has to wait
+// out the tick, or else be marked as unsettled.
+type Settler {
+  waited_for: Map<FileId, FileTime> = Map(),  // the change whose tick was waited out
+  unsettled_looks: Size = 0,
+}
+
+// Returns the metadata and Status's `unsettled`, or none if the link has gone. After a wait that's
+// the metadata from before it, which then differs from any later if the file changed.
+fn Settler.look(edit self, look_up: fn() -> Metadata? fails io.Error) -> (Metadata, Size?)? {
   asked_at = Clock.now()
   metadata = try look_up()
-  if metadata.kind is :folder or metadata.links <= 1 { return metadata }
+  if metadata.kind is :folder or metadata.links <= 1 { return (metadata, none) }
+  wait = wait_to_settle(metadata.changed, asked_at) else return (metadata, none)
 
-  wait = wait_to_settle(metadata.changed, asked_at) else return metadata
+  // A file that keeps changing would otherwise cost a wait at each of its links.
+  file = id_of(metadata)
+  if @waited_for.get_or_insert(file, metadata.changed) != metadata.changed {
+    @unsettled_looks += 1
+    return (metadata, @unsettled_looks)
+  }
+
   _ = tasks.sleep(wait)
-  if id_of(try look_up()) == id_of(metadata) { metadata } else { none }
+  if id_of(try look_up()) == file { (metadata, none) } else { none }
 }
 
 // Returns none if the tick of `changed` is over. So it does for a time far ahead, which is by some
 // other clock.
 fn wait_to_settle(changed: FileTime, now: Moment) -> Duration? {
-  // A file never holds up the walk for long, whatever its time.
+  // No wait is long, whatever the file's time.
   claim if result is some(wait) { wait <= 3s }
 
   // Some disks keep only whole seconds.
@@ -397,7 +413,7 @@ fn Bounds.is_in_table(self, relative_path: [u8]) -> Bool {
 }
 
 // Returns none if the file system reports an impossible number of blocks.
-fn link_of(metadata: Metadata) -> Link? {
+fn link_of(metadata: Metadata, unsettled: Size? = none) -> Link? {
   // A size is the blocks that are allocated, whatever the file's length.
   claim (result is not none) == (0 <= metadata.blocks * 512 <= Int.max_value())
   claim if result is some(link) { link.status.bytes == metadata.blocks * 512 }
@@ -413,5 +429,6 @@ fn link_of(metadata: Metadata) -> Link? {
 
   // A folder's count includes `.` and its subfolders' `..`, which don't keep it alive.
   link_count = if metadata.kind is :folder { 1 } else { metadata.links }
-  Link { file: id_of(metadata), status: Status { bytes, link_count, changed: metadata.changed } }
+  status = Status { bytes, link_count, changed: metadata.changed, unsettled }
+  Link { file: id_of(metadata), status }
 }
