@@ -36,8 +36,8 @@
   plan wouldn't have needed it, and so is one that's removed just as it's looked at. One that I may
   no longer read when its turn comes still counts.
 - A named file has also become something else if its path now leads to another of its links, as when
-  backups that share it rotate. If several named paths have changed, the first that's found is named.
-  One that can no longer be looked up is refused too.
+  backups that share it rotate. If several named paths have changed, the first that's found is
+  named. One that can no longer be looked up is refused too.
 - A mount point inside a folder is left out of its totals, with a line on standard error, and
   doesn't make them incomplete, even if it can't be examined. That covers bind mounts of files, and
   folders on another device, such as Btrfs subvolumes. To count a folder, name it too.

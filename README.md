@@ -102,6 +102,7 @@ every file in a folder that's within it counts.
 ## What it can't see
 - Space that's held by something other than a hard link: a snapshot, a reflink, or a program that
   has the file open. It counts as freed, though it won't come back until that lets go.
+- What you may not remove. It counts as freed.
 - One instant of a tree that's changing. It notices a file that changes between two of its links,
   and a listed folder that's gone when the walk reaches it. These changes can go unnoticed:
   - A file is renamed, moved or removed after its folder was listed. That link is left out.
@@ -116,14 +117,18 @@ every file in a folder that's within it counts.
 - That two spellings are one name, on a disk that ignores case, unless Linux gives the stored
   spelling in its real path. Spell a file as `ls` does there, or its one link may count as two.
 - Anything by a relative path, from a working folder whose own path is over 4,096 bytes.
+- A named path whose real path is over 4,096 bytes. It isn't counted, but for a folder's own blocks,
+  and the totals are marked.
+- A folder that's named by a link in /proc, such as /proc/PID/cwd. The link can't itself be surveyed
+  or searched, though a path below it can.
 
 On a million files with three links each, `survey` or `free` took 6 to 8 s, where `du` took 5 s. It
-needs about 160 bytes of memory for each file, and more for each link that it names. An entry costs
+needs about 170 bytes of memory for each file, and more for each link that it names. An entry costs
 more the deeper it is, up to the limit: a chain of 100,000 folders took under a second.
 
 A plan takes about as long as `free` without its search, for 30 backups of 100,000 files or for
-10,000 small folders. It needs about 250 bytes for each file, and 16 for each link. Naming 10,000
-files takes about as long as naming 10,000 small folders: 0.3 to 0.4 s.
+10,000 small folders. It needs about 270 bytes for each file, and 16 for each link. Naming 10,000
+files takes about as long as naming 10,000 small folders: 0.4 to 0.6 s.
 
 ## What's proved, and what's tested
 The walk (src/walk.stet) turns the disk into steps: a folder entered or left, a link met, or
@@ -136,6 +141,9 @@ Proved of every total of `survey` and `free` (src/tally.stet):
 - Each file's blocks enter the total exactly once, as either private or shared.
 - The total is incomplete exactly when it includes something unreadable, or a file that changed
   between two links or was met more often than it has links.
+
+In those, a link that's met just after a busy file's latest change is taken to look different from
+its others. That the walk marks the right ones is only tested.
 
 Proved of `survey` (src/survey.stet):
 - Each row is the total of just the steps from entering its folder to leaving it. So what's
@@ -161,6 +169,8 @@ The rest of `plan` is only tested:
 - the rows, with their totals and marks, and that the `Remove:` line names just what was chosen, in
   a way that `rm` can use
 
+That no path which is spelled for that line begins with a dash is proved (src/spelling.stet).
+
 Proved of parts of the walk:
 - A size is the allocated blocks that the system reported. That it was asked about the right file is
   only tested.
@@ -170,7 +180,7 @@ Proved of parts of the walk:
 That's only part of counting overlapping arguments once. It's only tested that all the arguments
 share one record with nothing missing, that a folder or a file is found there however it's spelled
 or reached, and that what's in a folder is skipped the second time. So is which arguments are
-refused (src/target.stet).
+refused, at the start or once they've changed (src/target.stet).
 
 The compiler also checks that the program uses no call that changes a file, and none that opens one
 other than the mount table. That the calls which it does use leave a lease alone is only tested.
@@ -201,6 +211,6 @@ paths, the printing, warnings and exit codes. The tests:
 - hold write leases on files while each command looks at them
 - time a plan for 10,000 folders against `free`, and 10,000 files against those folders
 
-Bind mounts and containers are tested only against a made-up mount table. A coarse clock, a repeated name, a disk
-that ignores case, an automounter, a missing /proc and most changes during a walk are tested only on
-a simulated disk.
+Bind mounts and containers are tested only against a made-up mount table. A coarse clock, a repeated
+name, a disk that ignores case, an automounter, a missing /proc and most changes during a walk are
+tested only on a simulated disk.
