@@ -3,6 +3,9 @@
 ## Open questions
 - Without /proc, the program can't ask whether I may read a named file, short of opening it, which
   would break a lease. There it counts the file, and doesn't refuse it. Is that right?
+- Nor can it work out real paths there, so a plan whose `Remove:` line needs one is refused. In a
+  path from the root, it then sees a symbolic link only inside the working folder or one that I
+  named. If it sees none, it prints the path as I gave it. Should it refuse instead?
 
 ## Rules that must always hold
 1. I'm never promised space that a link would keep: a file counts as freed, or as private, only when
@@ -44,8 +47,8 @@
 - A file that's a mount point is left out even if I name it, since `rm` can't remove it and the link
   that was mounted would keep it. It gets the same line on standard error, and in a plan it adds 0.
 - If the mount table is missing or may not be read, only a folder on another device shows as a
-  mount. One line on standard error warns of that, and the output and exit code are as usual. If the
-  table is damaged, or fails in another way, the command is refused with exit code 2.
+  mount. One line on standard error warns of that, and that leaves the output and exit code alone.
+  If the table is damaged, or fails in another way, the command is refused with exit code 2.
 - The search does go into a mounted folder, if it's on the disk of a file that's being looked for.
   It gets there even through other disks or the selection, if /proc lists the mount.
 - An entry that can't be examined is named on standard error, gets no row, and makes totals

@@ -114,6 +114,8 @@ every file in a folder that's within it counts.
 - Bind mounts, if the mount table in /proc is missing or may not be read. The commands still run,
   and warn on standard error that what's mounted inside the folders may be counted.
 - Whether you may read a named file, if /proc is missing. It's then counted, and not refused.
+- Real paths, if /proc is missing. A plan whose `Remove:` line needs one is refused. But a path from
+  the root is printed as it is if its symbolic links are outside the named and working folders.
 - That two spellings are one name, on a disk that ignores case, unless Linux gives the stored
   spelling in its real path. Spell a file as `ls` does there, or its one link may count as two.
 - Anything by a relative path, from a working folder whose own path is over 4,096 bytes.

@@ -23,23 +23,33 @@ fn is_direct(path: Path) -> Bool {
   parts = given.split('/').filter(part => not part.is_empty())
   if parts.has("..") or parts.last() == "." { return false }
 
-  // package.stet doesn't let the folders on the way from the root be looked at.
-  names = parts.filter(part => part != ".")
-  if given.starts_with("/") { return io.real_path(path) == "/{names.join("/")}" }
-
   // A relative path may be direct though its real path is too long to work out.
-  for count in 1..names.size {
-    folder = inside_here(names[..count].join("/"))
-    if file_details.metadata(folder, follow: false)?.kind == :link { return false }
+  names = parts.filter(part => part != ".")
+  if not given.starts_with("/") {
+    return not folders_on_the_way(names).any(folder => is_link(inside(".", folder)))
   }
 
-  true
+  // There are no real paths without /proc. Then package.stet still lets a link be seen if it's in a
+  // folder that was named, which is where `rm` could remove it.
+  from_root = io.real_path(path) catch io.Error { reason: :missing, .. } {
+    return not folders_on_the_way(names).any(folder => {
+      is_link(inside("/", folder)) catch io.Error { reason: :denied, .. } { false }
+    })
+  }
+
+  from_root == "/{names.join("/")}"
 }
+
+fn folders_on_the_way(names: [Str]) -> List<Text> {
+  List.filled_by(max(names.size - 1, 0), last => names[..last + 1].join("/"))
+}
+
+fn is_link(path: Path) -> Bool { file_details.metadata(path, follow: false)?.kind == :link }
 
 // From the working folder if it's below that, and otherwise from the root.
 fn real_path(path: Path, mounts: MountTable) -> Text {
   from_root = io.real_path(path)
-  if below_here(from_root) is some(below) and io.is_same_file(path, inside_here(below)) {
+  if below_here(from_root) is some(below) and io.is_same_file(path, inside(".", below)) {
     return below
   }
 
@@ -55,7 +65,6 @@ fn below_here(from_root: Str) -> Text? {
   if below.is_empty() { none } else { below }
 }
 
-fn inside_here(names: Str) -> Path {
-  here: Path = "."
-  here.inside(names) else panic("the path is relative, and has no dots or empty names")
+fn inside(folder: Path, names: Str) -> Path {
+  folder.inside(names) else panic("the path is relative, and has no dots or empty names")
 }

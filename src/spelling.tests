@@ -70,3 +70,11 @@ test "a path into a container is refused, even if its real path there is in use 
   Disk.real_path.answer_next(:ok(each("/hereafter", "/here/a")))
   expect spelled("a/away/x") fails io.Error { reason: :unsupported, .. }
 }
+
+test "without /proc a direct path from the root is left as it is, and one by a link is refused" {
+  build()
+  for _ in 0..3 { Disk.real_path.answer_next(:failed(:missing)) }
+  FileInfo.stat.answer_next(:failed(:denied))  // as package.stet has it for the first folder
+  expect spelled("/here/a/b/f") == "/here/a/b/f"
+  expect spelled("/here/alias/b/f") fails io.Error { path: "/here/alias/b/f", .. }
+}
