@@ -1,7 +1,8 @@
 // Decides which of the folders and files that were taken can be spared, from what their walks met.
 part lemmas/choice
 
-import ./tally { FileId, Tally }
+import ./links { FileId }
+import ./tally { Tally }
 import ./walk { Top }
 
 // What the walk of one named folder or file met. That leaves out what earlier walks had met. To all

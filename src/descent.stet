@@ -6,7 +6,7 @@ import file_details
 import io
 import system { FsError }
 import unix { FileInfo, Metadata }
-import ./tally { FileId }
+import ./links { FileId, id_of }
 import ./trail { Trail }
 
 // Each level costs more than the last, since the runtime checks whole paths against package.stet.
@@ -182,8 +182,4 @@ fn identify(folder: io.Folder, entry: unix.Entry) -> Listed {
   metadata = found else return :lost(:missing)
   if metadata.kind is :folder { return :folder(id_of(metadata)) }
   if entry.kind is :folder { :lost(:changed) } else { :other }
-}
-
-pub fn id_of(metadata: Metadata) -> FileId {
-  FileId { device: metadata.device, inode: metadata.inode }
 }

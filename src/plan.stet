@@ -1,10 +1,11 @@
 // Works out what removing some folders and files would free, as they're given up one after another.
 import io
 import ./choice { Choice, Part, all_of, drop_spare }
+import ./links { FileId, Link, Status }
 import ./need { Need }
 import ./removal { Selection }
 import ./spelling
-import ./tally { FileId, Link, Status, Tally, Totals }
+import ./tally { Tally, Totals }
 import ./target { Target, examine }
 import ./walk { Problem, Step, Top, Walker }
 

@@ -2,7 +2,8 @@
 part lemmas/removal
 
 import io
-import ./tally { ByteCount, FileId, Holding, Link, Tally, Totals }
+import ./links { ByteCount, FileId, Link }
+import ./tally { Holding, Tally, Totals }
 import ./target { examine }
 import ./trail { Trail }
 import ./walk { Problem, Step, Walker, is_tally_of }

@@ -3,7 +3,7 @@ import system { FakeDisk, FileTime }
 import tasks
 import unix { Entry }
 import ./disks { make_file }
-import ./tally { Status }
+import ./links { Status }
 
 with Fs, Disk, FileInfo, FileControl = FakeDisk.new()
 

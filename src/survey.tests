@@ -1,7 +1,7 @@
 import file_details
 import system { FakeDisk, FileTime }
 import ./disks { make_file }
-import ./tally { FileId, Link, Status }
+import ./links { FileId, Link, Status }
 
 with Fs, Disk, FileInfo, FileControl = FakeDisk.new()
 

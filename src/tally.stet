@@ -4,26 +4,7 @@
 // the set has that many of its links. The caller has to add each link only once.
 part lemmas/tally
 
-import system { FileTime }
-
-pub type ByteCount = Int where it >= 0
-
-// Inode numbers repeat from one disk to another.
-pub data FileId { device: Int, inode: Int }
-
-// What the system reported about a file, when it was asked through one of the file's links.
-pub data Status {
-  bytes: ByteCount,  // allocated, which a sparse file's length isn't
-  link_count: Int,
-  changed: FileTime,  // moves on when a link is made, renamed or removed
-
-  // If `changed` was too recent to show a further change, a number that no other look at the file
-  // has. So this status differs from every other, as it might have.
-  unsettled: Size? = none,
-}
-
-// One name of a file.
-pub data Link { file: FileId, status: Status }
+import ./links { ByteCount, FileId, Link, Status }
 
 // What a tally knows about one file.
 pub type Holding {

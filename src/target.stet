@@ -3,9 +3,8 @@ import file_details
 import io
 import system { OpenFile }
 import unix { FileInfo, Metadata }
-import ./descent { id_of }
+import ./links { FileId, id_of }
 import ./mounts { Location, locate_file }
-import ./tally { FileId }
 
 // Something to remove, as it was at the start.
 pub type Target = folder(NamedFolder) | file(NamedFile)

@@ -2,17 +2,15 @@
 // Symbolic links aren't followed, and mount points are left out.
 import file_details
 import io
-import system { FileTime, FsError }
-import tasks
+import system { FsError }
 import unix { Metadata }
-import ./descent { Descent, Entry, id_of }
+import ./descent { Descent, Entry }
+import ./links { FileId, Link, id_of, link_of }
 import ./mounts { MountTable }
-import ./tally { ByteCount, FileId, Link, Status, Tally }
+import ./settler { Settler }
+import ./tally { Tally }
 import ./target { NamedFile, Slot, Target }
 import ./trail { Trail }
-
-const block_bytes = 512   // the unit of st_blocks, on every file system
-const kernel_tick = 25ms  // The clock for file times moves every 10 ms at worst, and may be late.
 
 // Each `enter` is matched by a `leave`, and the steps between them belong to that folder. A path
 // begins with the top folder, spelled as the user gave it. A named file's step is in no folder.
@@ -66,7 +64,7 @@ pub type Walker {
   visited: Map<FileId, Int> = Map(),  // the number of the walk that entered each folder
   named_files: Map<Slot, Text>,       // as the user first spelled each
   met_files: Set<Slot> = Set(),       // those of them that have been reported
-  settler: Settler = Settler {},
+  settler: Settler = Settler.new(),
 }
 
 // It has to know the named files from the start, since a folder's walk may get to one first. That a
@@ -344,45 +342,6 @@ fn open_subfolder(edit descent: Descent, path: Trail, id: FileId) -> (Metadata, 
 // Only the reason is shown, with the whole path.
 fn failure_at(path: Trail, reason: FsError) -> io.Error { io.Error { path: path.name, reason } }
 
-// A link that's renamed and met again is noticed by its file's time of change. But a second change
-// in the same tick leaves that time alone. So a look at a file that has just changed has to wait
-// out the tick, or else be marked as unsettled.
-type Settler {
-  waited_for: Map<FileId, FileTime> = Map(),  // the change whose tick was waited out
-  unsettled_looks: Size = 0,
-}
-
-// Returns the metadata and Status's `unsettled`, or none if the link has gone. After a wait that's
-// the metadata from before it, which then differs from any later if the file changed.
-fn Settler.look(edit self, look_up: fn() -> Metadata? fails io.Error) -> (Metadata, Size?)? {
-  asked_at = Clock.now()
-  metadata = try look_up()
-  if metadata.kind is :folder or metadata.links <= 1 { return (metadata, none) }
-  wait = wait_to_settle(metadata.changed, asked_at) else return (metadata, none)
-
-  // A file that keeps changing would otherwise cost a wait at each of its links.
-  file = id_of(metadata)
-  if @waited_for.get_or_insert(file, metadata.changed) != metadata.changed {
-    @unsettled_looks += 1
-    return (metadata, @unsettled_looks)
-  }
-
-  _ = tasks.sleep(wait)
-  if id_of(try look_up()) == file { (metadata, none) } else { none }
-}
-
-// Returns none if the tick of `changed` is over. So it does for a time far ahead, which is by some
-// other clock.
-fn wait_to_settle(changed: FileTime, now: Moment) -> Duration? {
-  // No wait is long, whatever the file's time.
-  claim if result is some(wait) { wait <= 3s }
-
-  // Some disks keep only whole seconds.
-  tick = if changed.subsecond_nanos == 0 { 1s + kernel_tick } else { kernel_tick }
-  wait = tick - (now - changed.moment())
-  if 0s < wait <= tick + 1s { wait } else { none }
-}
-
 fn Walker.enter<E>(edit self, path: Trail, own_blocks: Link, visit: fn(Step) fails E) {
   // No folder is entered twice, however the folders that are walked overlap.
   proved require not @visited.has(own_blocks.file)
@@ -410,25 +369,4 @@ fn Bounds.new(device: Int, take mount_points: Set<List<u8>>) -> Bounds {
 // Testing the size first saves hashing the whole of a deep path.
 fn Bounds.is_in_table(self, relative_path: [u8]) -> Bool {
   relative_path.size <= @longest_point and @mount_points.has(relative_path)
-}
-
-// Returns none if the file system reports an impossible number of blocks.
-fn link_of(metadata: Metadata, unsettled: Size? = none) -> Link? {
-  // A size is the blocks that are allocated, whatever the file's length.
-  claim (result is not none) == (0 <= metadata.blocks * 512 <= Int.max_value())
-  claim if result is some(link) { link.status.bytes == metadata.blocks * 512 }
-
-  // A file's identity, links and time of change are those that the system gave.
-  claim if result is some(link) {
-    link.file == FileId { device: metadata.device, inode: metadata.inode }
-      and link.status.changed == metadata.changed
-      and link.status.link_count == if metadata.kind is :folder { 1 } else { metadata.links }
-  }
-
-  bytes = try ByteCount.of(try metadata.blocks.checked_mul(block_bytes))
-
-  // A folder's count includes `.` and its subfolders' `..`, which don't keep it alive.
-  link_count = if metadata.kind is :folder { 1 } else { metadata.links }
-  status = Status { bytes, link_count, changed: metadata.changed, unsettled }
-  Link { file: id_of(metadata), status }
 }

@@ -1,4 +1,5 @@
 import system { FakeDisk }
+import tasks
 import unix { FileIdentity }
 import ./disks { at, make_file }
 import ./target { examine }
@@ -249,16 +250,6 @@ test "a deep walk keeps few folders open, and finds each of the others again" {
   })
 
   expect files == 40 and walker.problems.is_empty()
-}
-
-test "a walk waits only until the tick of a file's last change is over" {
-  now = Moment.from_ms(100_500)
-  expect wait_to_settle(FileTime.from_seconds(100, 490_000_000), now) == 15ms
-  expect wait_to_settle(FileTime.from_seconds(100, 510_000_000), now) == 35ms
-  expect wait_to_settle(FileTime.from_seconds(100), now) == 525ms
-  expect wait_to_settle(FileTime.from_seconds(100, 400_000_000), now) is none
-  expect wait_to_settle(FileTime.from_seconds(each(99, 200)), now) is none
-  expect wait_to_settle(FileTime.from_seconds(each(Int.min_value(), Int.max_value())), now) is none
 }
 
 test "a tree that was just made is walked in full, with one short wait" {
