@@ -5,9 +5,10 @@ import ./links { FileId, Link, Status }
 import ./need { Need }
 import ./removal { Selection }
 import ./spelling
+import ./step { Step }
 import ./tally { Tally, Totals }
 import ./target { Target, examine }
-import ./walk { Problem, Step, Top, Walker }
+import ./walk { Problem, Top, Walker }
 
 // The totals are those of this folder or file together with the rows above it.
 pub data Row { path: Text, adds: i128, totals: Totals }

@@ -3,10 +3,11 @@ part lemmas/removal
 
 import io
 import ./links { ByteCount, FileId, Link }
+import ./step { Step, is_tally_of }
 import ./tally { Holding, Tally, Totals }
 import ./target { examine }
 import ./trail { Trail }
-import ./walk { Problem, Step, Walker, is_tally_of }
+import ./walk { Problem, Walker }
 
 // A file in the selection that would outlive its removal.
 pub data KeptFile {

@@ -2,9 +2,10 @@
 part lemmas/survey
 
 import io
+import ./step { Step, is_all_read, is_tally_of, links_in }
 import ./tally { Tally, Totals }
 import ./trail { Trail }
-import ./walk { Problem, Step, Walker, is_all_read, is_tally_of, links_in }
+import ./walk { Problem, Walker }
 
 type RowId = index of Builder.rows
 

@@ -7,34 +7,11 @@ import unix { Metadata }
 import ./descent { Descent, Entry }
 import ./links { FileId, Link, id_of, link_of }
 import ./mounts { MountTable }
+import ./named_files { NamedFiles }
 import ./settler { Settler }
-import ./tally { Tally }
+import ./step { Step }
 import ./target { NamedFile, Slot, Target }
 import ./trail { Trail }
-
-// Each `enter` is matched by a `leave`, and the steps between them belong to that folder. A path
-// begins with the top folder, spelled as the user gave it. A named file's step is in no folder.
-pub type Step =
-  | enter(path: Trail, own_blocks: Link)
-  | file(path: Trail, link: Link)  // anything that isn't a folder
-  | unreadable                     // the folder itself, or an entry in it
-  | leave
-
-pub spec fn links_in(steps: [Step]) -> [Link] {
-  steps.flat_map(step => match step {
-    :enter(_, link) | :file(_, link) => [link]
-    :unreadable | :leave => []
-  })
-}
-
-pub spec fn is_all_read(steps: [Step]) -> Bool {
-  every step in steps { step is not :unreadable }
-}
-
-// Whether the tally has the links of these steps and no others, and knows if any was unreadable.
-pub spec fn is_tally_of(tally: Tally, steps: [Step]) -> Bool {
-  tally.links == links_in(steps) and tally.is_all_read == is_all_read(steps)
-}
 
 pub type Reason = failed(FsError) | too_deep
 pub data Problem { path: Text, reason: Reason }
@@ -62,22 +39,14 @@ pub type Walker {
   overlaps: List<Overlap> = [],
   walk_number: Int = 0,
   visited: Map<FileId, Int> = Map(),  // the number of the walk that entered each folder
-  named_files: Map<Slot, Text>,       // as the user first spelled each
-  met_files: Set<Slot> = Set(),       // those of them that have been reported
+  named_files: NamedFiles,
   settler: Settler = Settler.new(),
 }
 
 // It has to know the named files from the start, since a folder's walk may get to one first. That a
 // folder was entered wouldn't tell, as it may have been unreadable.
 pub fn Walker.new(targets: [Target] = []) -> Walker {
-  var named_files = Map<Slot, Text>()
-  for target in targets {
-    if target is :file(file) and not named_files.has(file.slot) {
-      named_files[file.slot] = file.path.display()
-    }
-  }
-
-  Walker { mounts: MountTable.read(), named_files }
+  Walker { mounts: MountTable.read(), named_files: NamedFiles.new(targets) }
 }
 
 // If there's one, then only a folder on another device is known for a mount point.
@@ -134,18 +103,18 @@ pub fn Walker.take_overlaps(edit self) -> List<Overlap> { replace(edit @overlaps
 // Walks one of the targets that this walker was made with. Fails if it isn't what it was.
 pub fn Walker.walk_target<E>(edit self, target: Target, visit: fn(Step) fails E) {
   claim every folder, _ in old @visited { @visited.has(folder) }
-  claim every slot in old @met_files { @met_files.has(slot) }
+  claim every slot in old @named_files.met { @named_files.met.has(slot) }
 
   match target {
     :folder(folder) => {
       folder.confirm()
       @walk(folder.path, visit, expected: folder.id)
     }
-    :file(file) => @walk_file(file, visit)
+    :file(file) => @meet_named_file(file, visit)
   }
 }
 
-fn Walker.walk_file<E>(edit self, file: NamedFile, visit: fn(Step) fails E) {
+fn Walker.meet_named_file<E>(edit self, file: NamedFile, visit: fn(Step) fails E) {
   (metadata, unsettled) =
     @settler.look(() => file.look_up()) else fail io.error(file.path, :changed)
   link = link_of(metadata, unsettled) else fail io.error(file.path, :too_large)
@@ -155,20 +124,9 @@ fn Walker.walk_file<E>(edit self, file: NamedFile, visit: fn(Step) fails E) {
 
   if is_mount_point {
     @mount_points.push((file.id, file.path.display()))
-  } else if not @met_files.has(file.slot) {
-    @meet_named(file.slot, link, visit)
+  } else if not @named_files.met.has(file.slot) {
+    @named_files.meet(file.slot, link, visit)
   }
-}
-
-fn Walker.meet_named<E>(edit self, slot: Slot, link: Link, visit: fn(Step) fails E) {
-  // No named file is reported twice, however often it's named, and whichever folders are walked.
-  proved require not @met_files.has(slot)
-  claim every other: Slot {
-    @met_files.has(other) == (other == slot or (old @met_files).has(other))
-  }
-
-  _ = @met_files.add(slot)
-  visit(:file(Trail.top(@named_files[slot]), link))
 }
 
 // Walks `top`, apart from the folders and named files that this walker has already met. Fails if
@@ -177,7 +135,7 @@ fn Walker.meet_named<E>(edit self, slot: Slot, link: Link, visit: fn(Step) fails
 pub fn Walker.walk<E>(edit self, top: Path, visit: fn(Step) fails E, expected: FileId? = none) {
   // A later walk still knows every folder and named file that an earlier one met.
   claim every folder, _ in old @visited { @visited.has(folder) }
-  claim every slot in old @met_files { @met_files.has(slot) }
+  claim every slot in old @named_files.met { @named_files.met.has(slot) }
 
   trail = Trail.top(top.display())
   (metadata, opened) = open_top(top)
@@ -235,8 +193,8 @@ fn Walker.walk_below<E>(
 
     path = Trail.inside(descent.path(), system.decode_file_name(name))
     match listed {
-      :folder(id) => @examine_folder(edit descent, path, id, bounds, visit)
-      :other => @examine_file(descent, path, bounds, visit)
+      :folder(id) => @meet_folder(edit descent, path, id, bounds, visit)
+      :other => @meet_file(descent, path, bounds, visit)
       :lost(reason) => fail failure_at(path, reason)
     } catch io.Error(e) {
       if bounds.is_in_table(descent.relative_path) {
@@ -248,7 +206,7 @@ fn Walker.walk_below<E>(
   }
 }
 
-fn Walker.examine_file<E>(
+fn Walker.meet_file<E>(
   edit self,
   descent: Descent,
   path: Trail,
@@ -266,24 +224,17 @@ fn Walker.examine_file<E>(
   }
 
   link = link_of(metadata, unsettled) else fail failure_at(path, :too_large)
-  slot = @named_slot(descent.folder_id(), path.name) else return visit(:file(path, link))
-  if @met_files.has(slot) {
+  slot = @named_files.find(descent.folder_id(), path.name) else return visit(:file(path, link))
+  if @named_files.met.has(slot) {
     @overlaps.push(Overlap { path, inner: :file(slot) })
   } else {
-    @meet_named(slot, link, visit)
+    @named_files.meet(slot, link, visit)
   }
-}
-
-// Returns none unless the user named this entry.
-fn Walker.named_slot(self, folder: FileId, name: Str) -> Slot? {
-  if @named_files.is_empty() { return none }
-  slot = Slot { folder, name: system.raw_name_bytes(name) }
-  if @named_files.has(slot) { slot } else { none }
 }
 
 // Enters the folder that was listed as `id`. Fails if that has gone, since it may have been renamed
 // with all that's in it.
-fn Walker.examine_folder<E>(
+fn Walker.meet_folder<E>(
   edit self,
   edit descent: Descent,
   path: Trail,
