@@ -17,3 +17,7 @@ pub fn make_file(bytes: Size, names: [Str]) {
   io.save(at(names[0]), List.filled(bytes, u8('x')))
   for name in names[1..] { file_details.make_hard_link(at(names[0]), at(name)) }
 }
+
+pub fn device_of(path: Path) -> Int {
+  file_details.metadata(path, follow: false)?.device else panic("the test made this path")
+}

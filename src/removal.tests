@@ -3,7 +3,7 @@ import system { FakeDisk, FileTime }
 import tasks
 import unix { Entry }
 import ./disks { make_file }
-import ./links { Status }
+import ./links { Link, Status }
 
 with Fs, Disk, FileInfo, FileControl = FakeDisk.new()
 
@@ -163,51 +163,6 @@ test "what the search can't read matters only if a link is missing, and never to
   ]
 }
 
-test "the search stops at the last link" {
-  make_file(512, ["old/a", "t/a"])
-  make_file(512, ["t/closed/b"])
-  file_details.chmod("t/closed", 0)
-  var walker = Walker.new(), selection = Selection {}
-  walker.walk("old", step => selection.take_step(step))
-  var search = Search.new(selection.kept_files())
-  search.run(edit walker, ["t"], selection.tally)
-  expect search.is_done() and walker.problems.is_empty()
-}
-
-test "a link that's renamed ahead of the search doesn't silently stand in for another" {
-  make_file(512, ["old/f", "t/a/f", "t/c/f"])
-  io.make_folders("t/b")
-  var walker = Walker.new(), selection = Selection {}
-  walker.walk("old", step => selection.take_step(step))
-  var search = Search.new(selection.kept_files())
-  search.run(edit walker, ["t/a"], selection.tally)
-  _ = tasks.sleep(1s)
-  io.rename("t/a/f", "t/b/f")
-  search.run(edit walker, ["t"], selection.tally)
-  expect search.kept.values().map(file => (file.other_links, file.has_changed))
-    == [(["t/a/f", "t/b/f"], true)]
-}
-
-test "a file is reported if the search meets more links than it has" {
-  make_file(512, ["old/f", "t/f"])
-  var walker = Walker.new(), selection = Selection {}
-  walker.walk("old", step => selection.take_step(step))
-  var search = Search.new(selection.kept_files())
-  walker.walk("t", step => if step is :file(path, link) {
-    for _ in 0..2 { search.record(link, path, selection.tally) }
-  })
-
-  expect search.kept.values() == [
-    KeptFile {
-      path: "old/f",
-      bytes: 512,
-      other_links: ["t/f"],
-      unfound_links: 0,
-      has_changed: true,
-    },
-  ]
-}
-
 test "the search goes down into the disk that the selection is on" {
   for name in ["disk/old/other", "disk/new/other"] { make_file(0, [name]) }
   Fs.mount("disk")
@@ -236,23 +191,6 @@ test "the search gets to the selection's disk when that's mounted on another" {
   Fs.write_file("/proc/self/mountinfo", "2 1 0:5 / /here/run rw\n3 2 8:2 / /here/run/usb rw\n")
   make_file(512, ["run/usb/old/a", "run/usb/new/a"])
   expect forecast(["run/usb/old"], ["."]).kept[0].other_links == ["./run/usb/new/a"]
-}
-
-// The fake disk has no bind mounts. A folder that's moved ahead is met twice in just the same way.
-test "a folder that the search meets twice is searched once, whichever name is the bind mount" {
-  make_file(512, ["old/f", "t/a/f", "far/f"])
-  io.make_folders("t/b")
-  bound = each("t/a", "t/b", "t/b/again")
-  Fs.write_file("/proc/self/mountinfo", "2 1 8:1 /x /here/{bound} rw\n")
-  var walker = Walker.new()
-  _ = walker.wanted_devices.add(file_details.metadata("t", follow: false)?.device else -1)
-  var met = List<Text>()
-  walker.walk("t", step => if step is :file(path, _) {
-    met.push(path.text())
-    io.rename("t/a", "t/b/again")
-  })
-
-  expect met == ["t/a/f"] and walker.problems.is_empty() and walker.mounts_left_out().is_empty()
 }
 
 test "a folder that vanishes ahead of the search matters only if a link is missing" {

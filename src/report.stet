@@ -4,7 +4,8 @@ import printf
 import shlex
 import system
 import ./plan { Plan }
-import ./removal { Forecast, KeptFile }
+import ./removal { Forecast }
+import ./search { KeptFile }
 import ./survey { Row }
 import ./walk { Problem }
 

@@ -4,6 +4,7 @@ import file_details
 import io
 import system { FsError }
 import unix { Metadata }
+import ./bounds { Bounds }
 import ./descent { Descent, Entry }
 import ./links { FileId, Link, id_of, link_of }
 import ./mounts { MountTable }
@@ -32,7 +33,6 @@ pub data Overlap { path: Trail, inner: Top }
 
 pub type Walker {
   pub readonly problems: List<Problem> = [],
-  pub wanted_devices: Set<Int> = Set(),  // a mounted folder on one of these is entered after all
   pub readonly mounts: MountTable,
   mount_points: List<(FileId?, Text)> = [],  // those left out. Some can't be examined.
   tops: Set<FileId> = Set(),
@@ -66,33 +66,6 @@ pub fn Walker.mounts_left_out_of(self, counted: Set<FileId>) -> List<Text> {
   // A file may have been both named and passed by.
   Set.of(paths).map(path => copy path)
 }
-
-// The mount points below `top` that have a wanted disk. A walk of `top` misses those that lie
-// behind another disk, or in a folder that an earlier walk went through. What can't be told is a
-// problem.
-pub fn Walker.wanted_disks_below(edit self, top: Path) -> List<Path> {
-  points = @mounts.points_below(io.Folder.open_to_read(top)) catch e {
-    @problems.push(Problem { path: top.display(), reason: :failed(e.reason) })
-    return []
-  }
-
-  var disks = List<Path>()
-  for point in points {
-    path = top.inside(system.decode_file_name(point)) else continue  // It's mounted on / itself.
-    found = file_details.metadata(path, follow: false) catch e {
-      @problems.push(Problem { path: path.display(), reason: :failed(e.reason) })
-      continue
-    }
-
-    if found is some(metadata) and metadata.kind is :folder and @is_wanted(id_of(metadata)) {
-      disks.push(path)
-    }
-  }
-
-  disks
-}
-
-fn Walker.is_wanted(self, folder: FileId) -> Bool { @wanted_devices.has(folder.device) }
 
 // Returns the problems so far, and forgets them.
 pub fn Walker.take_problems(edit self) -> List<Problem> { replace(edit @problems, []) }
@@ -131,8 +104,14 @@ fn Walker.meet_named_file<E>(edit self, file: NamedFile, visit: fn(Step) fails E
 
 // Walks `top`, apart from the folders and named files that this walker has already met. Fails if
 // `top` isn't a folder, or isn't the expected one. What can't be read is a step and a problem, and
-// not a failure.
-pub fn Walker.walk<E>(edit self, top: Path, visit: fn(Step) fails E, expected: FileId? = none) {
+// not a failure. A mounted folder is left out, unless it's on one of `wanted_devices`.
+pub fn Walker.walk<E>(
+  edit self,
+  top: Path,
+  visit: fn(Step) fails E,
+  expected: FileId? = none,
+  wanted_devices: Set<Int> = Set(),
+) {
   // A later walk still knows every folder and named file that an earlier one met.
   claim every folder, _ in old @visited { @visited.has(folder) }
   claim every slot in old @named_files.met { @named_files.met.has(slot) }
@@ -147,10 +126,13 @@ pub fn Walker.walk<E>(edit self, top: Path, visit: fn(Step) fails E, expected: F
   @walk_number += 1
   @enter(trail, own_blocks, visit)
   match take opened {
-    :open(folder) => @walk_below(folder, trail, own_blocks.file, visit) catch io.Error(e) {
-      @report(trail, :failed(e.reason), visit)
+    :open(folder) => {
+      bounds = Bounds.new(own_blocks.file.device, @mounts.points_below(folder), wanted_devices)
+      @walk_below(Descent.new(folder, trail, own_blocks.file), bounds, visit)
     }
-    :unreadable(reason) => @report(trail, :failed(reason), visit)
+    :unreadable(reason) => fail failure_at(trail, reason)
+  } catch io.Error(e) {
+    @report(trail, :failed(e.reason), visit)
   }
 
   visit(:leave)
@@ -169,16 +151,7 @@ fn open_top(top: Path) -> (Metadata, Opened) {
   (metadata, :open(folder))
 }
 
-// Fails only if the top can't be listed, or its mounts can't be told.
-fn Walker.walk_below<E>(
-  edit self,
-  take top: io.Folder,
-  top_path: Trail,
-  top_id: FileId,
-  visit: fn(Step) fails E,
-) {
-  bounds = Bounds.new(top_id.device, @mounts.points_below(top))
-  var descent = Descent.new(top, top_path, top_id)
+fn Walker.walk_below<E>(edit self, take descent: Descent, bounds: Bounds, visit: fn(Step) fails E) {
   loop {
     next = descent.next_entry() catch e {
       @report(descent.path(), :failed(e.reason), visit)
@@ -242,8 +215,7 @@ fn Walker.meet_folder<E>(
   bounds: Bounds,
   visit: fn(Step) fails E,
 ) {
-  is_mount_point = bounds.is_in_table(descent.relative_path) or id.device != bounds.device
-  if is_mount_point and not @is_wanted(id) {
+  if bounds.leaves_out(id, descent.relative_path) {
     @mount_points.push((id, path.text()))
     return
   }
@@ -251,7 +223,7 @@ fn Walker.meet_folder<E>(
   if @visited.get(id) is some(earlier_walk) {
     // One walk meets a folder twice if it was moved meanwhile, or by a bind mount of a wanted disk.
     // A search has seen its links either way.
-    if earlier_walk == @walk_number and not @is_wanted(id) { fail failure_at(path, :changed) }
+    if earlier_walk == @walk_number and not bounds.is_wanted(id) { fail failure_at(path, :changed) }
     if earlier_walk != @walk_number { @overlaps.push(Overlap { path, inner: :folder(id) }) }
     return
   }
@@ -307,17 +279,4 @@ fn Walker.enter<E>(edit self, path: Trail, own_blocks: Link, visit: fn(Step) fai
 fn Walker.report<E>(edit self, path: Trail, reason: Reason, visit: fn(Step) fails E) {
   @problems.push(Problem { path: path.text(), reason })
   visit(:unreadable)
-}
-
-// Where one walk's file system ends.
-data Bounds { device: Int, mount_points: Set<List<u8>>, longest_point: Size }
-
-fn Bounds.new(device: Int, take mount_points: Set<List<u8>>) -> Bounds {
-  longest_point = mount_points.map(point => point.size).max() else 0
-  Bounds { device, mount_points, longest_point }
-}
-
-// Testing the size first saves hashing the whole of a deep path.
-fn Bounds.is_in_table(self, relative_path: [u8]) -> Bool {
-  relative_path.size <= @longest_point and @mount_points.has(relative_path)
 }

@@ -1,7 +1,7 @@
 import system { FakeDisk }
 import tasks
 import unix { FileIdentity }
-import ./disks { at, make_file }
+import ./disks { at, device_of, make_file }
 import ./target { examine }
 
 with Fs, Disk, FileInfo, FileControl = FakeDisk.new()
@@ -15,9 +15,9 @@ fn describe(step: Step) -> Text {
   }
 }
 
-fn Walker.steps(edit self, top: Path) -> Text {
+fn Walker.steps(edit self, top: Path, wanted_devices: [Int] = []) -> Text {
   var steps = List<Text>()
-  @walk(top, step => steps.push(describe(step)))
+  @walk(top, step => steps.push(describe(step)), wanted_devices: Set.of(wanted_devices))
   steps.join(" ")
 }
 
@@ -164,8 +164,7 @@ test "another disk is left out, unless it has a walk of its own or is wanted" {
     and walker.mounts_left_out().is_empty()
 
   var seeker = Walker.new()
-  _ = seeker.wanted_devices.add(file_details.metadata("t/disk", follow: false)?.device else -1)
-  expect seeker.steps("t") == "t( t/disk( t/disk/f=512x1 ) )"
+  expect seeker.steps("t", [device_of("t/disk")]) == "t( t/disk( t/disk/f=512x1 ) )"
 }
 
 test "bind mounts on the same disk are left out, of files as well as folders" {
@@ -199,9 +198,27 @@ test "a bind mount of a file is left out inside a wanted disk too" {
   )
 
   var seeker = Walker.new()
-  _ = seeker.wanted_devices.add(file_details.metadata("t/disk", follow: false)?.device else -1)
   FileInfo.id_of.answer_next(:ok(FileIdentity { mount: 1, created: none }))
-  expect seeker.steps("t") == "t( t/disk( t/disk/own=512x1 ) )"
+  expect seeker.steps("t", [device_of("t/disk")]) == "t( t/disk( t/disk/own=512x1 ) )"
+}
+
+// The fake disk has no bind mounts. A folder that's moved ahead is met twice in just the same way.
+test "a folder that the search meets twice is searched once, whichever name is the bind mount" {
+  make_file(512, ["old/f", "t/a/f", "far/f"])
+  io.make_folders("t/b")
+  bound = each("t/a", "t/b", "t/b/again")
+  Fs.write_file("/proc/self/mountinfo", "2 1 8:1 /x /here/{bound} rw\n")
+  var walker = Walker.new(), met = List<Text>()
+  walker.walk(
+    "t",
+    wanted_devices: Set.of([device_of("t")]),
+    visit: step => if step is :file(path, _) {
+      met.push(path.text())
+      io.rename("t/a", "t/b/again")
+    },
+  )
+
+  expect met == ["t/a/f"] and walker.problems.is_empty() and walker.mounts_left_out().is_empty()
 }
 
 test "a folder isn't walked if its mounts can't be told" {
