@@ -3,16 +3,16 @@ part lemmas/choice
 
 import ./links { FileId }
 import ./tally { Tally }
-import ./walk { Top }
+import ./target { TargetId }
 
 // What the walk of one named folder or file met. That leaves out what earlier walks had met. To all
 // that follows, a file is like a folder with one link in it and no blocks of its own.
 pub data Part {
   path: Text,
-  top: Top? = none,          // none if it met nothing
+  target: TargetId? = none,  // none if its walk met nothing
   files: List<FileId> = [],  // one for each link, and for each folder's own blocks
   is_all_read: Bool = true,
-  outer: Size? = none,  // the later part whose walk came to this one's top
+  outer: Size? = none,  // the later part whose walk came to this one's target
 }
 
 // For each part, the number of the folder that it's removed with, or none if it's spared. That's

@@ -77,9 +77,9 @@ test "every folder counts up to the first that's too deep, and nothing in that d
   cut = first_too_deep(names)
   expect found.rows.map(row => row.totals)
     == List.filled_by((cut else names.size) + 1, level => expected_totals(names.size, cut, level))
-  expect found.problems.map(problem => problem.path)
+  expect found.warnings.problems.map(problem => problem.path)
     == if cut is some(level) { [found.rows[level].path] } else { [] }
-  expect found.problems.all(problem => problem_text(problem).ends_with("too deep"))
+  expect found.warnings.problems.all(problem => problem_text(problem).ends_with("too deep"))
   expect removal.forecast([top], []).totals == expected_totals(names.size, cut, 0)
 }
 
@@ -109,5 +109,5 @@ test "a mount point that's too deep is left out like any other" {
   point = "t/{"{"n".repeat(255)}/".repeat(128)}n"
   Fs.write_file("/proc/self/mountinfo", "2 1 8:1 /x /here/{point} rw\n")
   found = survey.survey("t", 0)
-  expect found.rows[0].totals.is_complete and found.mounts_left_out == [point]
+  expect found.rows[0].totals.is_complete and found.warnings.mounts_left_out == [point]
 }

@@ -4,9 +4,9 @@ import io
 import system { FakeDisk }
 import ./disks { at, make_file }
 import ./removal
+import ./skipped { Problem }
 import ./survey
 import ./tally { Totals }
-import ./walk { Problem }
 
 with Fs, Disk, FileInfo, FileControl = FakeDisk.new()
 
@@ -49,7 +49,7 @@ test "what's mounted never changes a total, whether or not it can be examined" {
   // These are "." and the folders down to the first mount point. /proc is outside them.
   expected = Totals { private: 4096 * (first.count("/") + 1) }
   found = survey.survey(".")
-  expect found.rows[0].totals == expected and found.mounts_left_out == ["./{first}"]
+  expect found.rows[0].totals == expected and found.warnings.mounts_left_out == ["./{first}"]
   expect removal.forecast(["."], []).totals == expected
 }
 

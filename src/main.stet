@@ -8,8 +8,9 @@ import ./need { Need }
 import ./plan
 import ./removal
 import ./report { Units }
+import ./skipped { Problem }
 import ./survey
-import ./walk { Problem }
+import ./warnings { Warnings }
 
 // The program only looks. It never changes or deletes anything.
 claim never uses files except [files.read]
@@ -77,26 +78,26 @@ table Outcome | exit_code: u8 {
 
 fn warn(message: Str) { io.print_error("wouldfree: {message}") }
 
-fn warn_of(problems: [Problem]) {
-  for problem in problems { warn(report.problem_text(problem)) }
-}
+fn warn_of(found: Warnings) {
+  if found.mount_table_failure is some(e) {
+    risk = "What's mounted inside the folders may be counted"
+    warn("can't read the mount table, {e.path}: {e.reason}. {risk}")
+  }
 
-fn warn_of_mounts(paths: [Text]) {
-  for path in paths {
+  warn_of_problems(found.problems)
+  for path in found.mounts_left_out {
     warn("left out {report.path_text(path)}, where something else is mounted")
   }
+}
+
+fn warn_of_problems(problems: [Problem]) {
+  for problem in problems { warn(report.problem_text(problem)) }
 }
 
 fn warn_of_changes(paths: [Text]) {
   for path in paths {
     warn("{report.path_text(path)} changed during the walk, so it isn't counted as freed")
   }
-}
-
-fn warn_of_mount_table(failure: io.Error?) {
-  e = failure else return
-  risk = "What's mounted inside the folders may be counted"
-  warn("can't read the mount table, {e.path}: {e.reason}. {risk}")
 }
 
 fn refuse(failure: io.Error) -> Outcome {
@@ -122,9 +123,7 @@ fn print_report(is_complete: Bool, write: fn(fn([u8]) fails io.Error) fails io.E
 fn run_survey(options: SurveyOptions, units: Units) -> Outcome {
   top: Path = if options.folder is some(folder) { folder.path() } else { "." }
   found = survey.survey(top, options.depth) catch e { return refuse(e) }
-  warn_of_mount_table(found.mount_table_failure)
-  warn_of(found.problems)
-  warn_of_mounts(found.mounts_left_out)
+  warn_of(found.warnings)
   if found.changed_files > 0 {
     warn("{found.changed_files.with_noun("file", "files")} changed during the walk")
   }
@@ -142,11 +141,9 @@ fn run_free(options: FreeOptions, units: Units) -> Outcome {
 
   forecast = removal.forecast(selected, searched) catch e { return refuse(e) }
 
-  warn_of_mount_table(forecast.mount_table_failure)
-  warn_of(forecast.problems)
-  warn_of_mounts(forecast.mounts_left_out)
+  warn_of(forecast.warnings)
   warn_of_changes(forecast.changed)
-  warn_of(forecast.search_problems)
+  warn_of_problems(forecast.search_problems)
   for file in forecast.kept {
     if file.has_changed {
       warn("{report.path_text(file.path)} changed during the search, so it may have other links")
@@ -171,9 +168,7 @@ fn run_plan(options: PlanOptions, units: Units) -> Outcome {
 
   paths = options.paths.map(named => named.path())
   found = plan.plan(paths, needed) catch e { return refuse(e) }
-  warn_of_mount_table(found.mount_table_failure)
-  warn_of(found.problems)
-  warn_of_mounts(found.mounts_left_out)
+  warn_of(found.warnings)
   warn_of_changes(found.changed)
   if found.device_count > 1 {
     warn("the folders are on {found.device_count} devices, whose space is added together")

@@ -332,7 +332,7 @@ test "whichever call fails, each row is right or is marked, and never promises t
       expect_right_or_marked(row.totals, world.totals([place.path]))
     }
 
-    expect found.rows[0].totals.is_complete == found.problems.is_empty()
+    expect found.rows[0].totals.is_complete == found.warnings.problems.is_empty()
     if not found.rows[0].totals.is_complete { marked_runs += 1 }
   })
 
@@ -346,7 +346,7 @@ test "whichever call fails, a forecast is right or is marked, and never promises
   fail_each_call(() => {
     forecast = removal.forecast(["t/a", "t"], []) catch _ { return }
     expect_right_or_marked(forecast.totals, world.totals(["t"]))
-    expect forecast.totals.is_complete == forecast.problems.is_empty()
+    expect forecast.totals.is_complete == forecast.warnings.problems.is_empty()
     if not forecast.totals.is_complete { marked_runs += 1 }
   })
 
@@ -383,7 +383,7 @@ test "whichever call fails, a plan is right or is marked, and what it removes is
     }
 
     expect found.verdict is not :enough or world.totals(removed).private >= needed
-    expect found.is_complete == found.problems.is_empty()
+    expect found.is_complete == found.warnings.problems.is_empty()
     if not found.is_complete { marked_runs += 1 }
   })
 
@@ -413,7 +413,7 @@ test "whichever call of the search fails, each link is named, or is missed with 
     }
 
     if call < selection_calls { return }
-    expect forecast.totals == world.totals(["t/a/x"]) and forecast.problems.is_empty()
+    expect forecast.totals == world.totals(["t/a/x"]) and forecast.warnings.problems.is_empty()
     expect forecast.kept.size == other_links.size
     for rank, file in forecast.kept {
       expect file.other_links.sorted()

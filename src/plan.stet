@@ -1,5 +1,4 @@
 // Works out what removing some folders and files would free, as they're given up one after another.
-import io
 import ./choice { Choice, Part, all_of, drop_spare }
 import ./links { FileId, Link, Status }
 import ./need { Need }
@@ -7,8 +6,9 @@ import ./removal { Selection }
 import ./spelling
 import ./step { Step }
 import ./tally { Tally, Totals }
-import ./target { Target, examine }
-import ./walk { Problem, Top, Walker }
+import ./target { Target, TargetId, examine }
+import ./walk { Walker }
+import ./warnings { Warnings, take_warnings }
 
 // The totals are those of this folder or file together with the rows above it.
 pub data Row { path: Text, adds: i128, totals: Totals }
@@ -21,9 +21,7 @@ pub data Plan {
   to_remove: List<Text>,  // if there's enough, the rows' paths as `rm` needs them
   is_complete: Bool,      // whether all that was walked could be counted, even what has no row
   changed: List<Text>,    // files whose links couldn't be counted, which are freed in no row
-  problems: List<Problem>,
-  mounts_left_out: List<Text>,
-  mount_table_failure: io.Error?,
+  warnings: Warnings,
   device_count: Size,  // of the folders and files that were walked
 }
 
@@ -61,10 +59,8 @@ pub fn plan(paths: [Path], needed: Need? = none) -> Plan {
     to_remove,
     is_complete: whole.totals.is_complete,
     changed: taken.selection.changed_files(),
-    problems: taken.problems,
-    mounts_left_out: walker.mounts_left_out_of(counted_tops(taken.parts, chosen)),
-    mount_table_failure: walker.mount_table_failure(),
-    device_count: Set.of(taken.parts.filter_map(part => part.top?.device())).size,
+    warnings: take_warnings(edit walker, dropped_folders(taken.parts, chosen)),
+    device_count: Set.of(taken.parts.filter_map(part => part.target?.device())).size,
   }
 }
 
@@ -76,43 +72,40 @@ fn verdict_on(freed: i128, needed: Need?) -> Verdict {
   if freed >= bytes { :enough } else { :short_by(bytes - freed) }
 }
 
-fn counted_tops(parts: [Part], chosen: Choice) -> Set<FileId> {
-  var tops = Set<FileId>()
+fn dropped_folders(parts: [Part], chosen: Choice) -> Set<FileId> {
+  var dropped = Set<FileId>()
   for number, part in parts {
-    if chosen[number] is not none and part.top is some(:folder(top)) { tops.add(top) }
+    if chosen[number] is none and part.target is some(:folder(id)) { dropped.add(id) }
   }
 
-  tops
+  dropped
 }
 
 // The folders and files that have been walked so far.
 type Taken {
   selection: Selection = Selection.new(),
   parts: List<Part> = [],
-  outermost: Map<Top, Size> = Map(),  // the parts that no later walk came to
-  problems: List<Problem> = [],
+  outermost: Map<TargetId, Size> = Map(),  // the parts that no later walk came to
 }
 
 fn Taken.add(edit self, target: Target, edit walker: Walker) {
   number = @parts.size
   @parts.push(Part { path: target.path().display() })
   walker.walk_target(target, step => @take_step(step))
-  @problems.append(walker.take_problems())
 
-  for overlap in walker.take_overlaps() {
+  for overlap in walker.skipped.take_overlaps() {
     if @outermost.swap_remove(overlap.inner) is some(inner) {
       @parts[inner].outer = number
     } else {
       // It was moved here from another part. This one has to be marked, in case that's dropped.
-      @problems.push(Problem { path: overlap.path.text(), reason: :failed(:changed) })
+      walker.skipped.add_problem(overlap.path, :failed(:changed))
       @take_step(:unreadable)
     }
   }
 
-  first_met = @parts[number].files.first() else return
-  top: Top = if target is :file(file) { :file(file.slot) } else { :folder(first_met) }
-  @parts[number].top = top
-  @outermost[top] = number
+  if @parts[number].files.is_empty() { return }
+  @parts[number].target = target.id()
+  @outermost[target.id()] = number
 }
 
 fn Taken.take_step(edit self, step: Step) {

@@ -3,6 +3,7 @@ import io
 import system { FakeDisk }
 import tasks
 import ./disks { at, make_file }
+import ./skipped { Problem }
 
 with Fs, Disk, FileInfo, FileControl = FakeDisk.new()
 
@@ -56,7 +57,7 @@ test "a folder that the walk above it can't reach is named beside it" {
 }
 
 // Walks each folder in turn, and makes the change after the first.
-fn taken_with_change(folders: [Path], change: fn() fails io.Error) -> Taken {
+fn taken_with_change(folders: [Path], change: fn() fails io.Error) -> (Taken, List<Problem>) {
   var walker = Walker.new(), taken = Taken {}
   for number, folder in folders {
     taken.add(examine(folder), edit walker)
@@ -66,13 +67,13 @@ fn taken_with_change(folders: [Path], change: fn() fails io.Error) -> Taken {
     }
   }
 
-  taken
+  (taken, walker.skipped.problems)
 }
 
 test "a file that a later walk finds changed isn't freed in the rows above, and marks them" {
   make_file(1024, ["a/f"])
   for name in ["b", "c"] { io.make_folders(at(name)) }
-  taken = taken_with_change(["a", "b", "c"], () => io.rename("a/f", "c/f"))
+  (taken, _) = taken_with_change(["a", "b", "c"], () => io.rename("a/f", "c/f"))
   whole = taken.selection.tally
   rows = rows_of(taken.parts, all_of(taken.parts), whole)
   expect rows.map(row => row.adds) == [folder_bytes, folder_bytes, folder_bytes]
@@ -86,8 +87,8 @@ test "a file that a later walk finds changed isn't freed in the rows above, and 
 test "a folder that's moved from one walk into a later one is named, and marks its new place" {
   make_file(1024, ["a/sub/f"])
   make_file(20_480, ["b/f"])
-  taken = taken_with_change(["a", "b"], () => io.rename("a/sub", "b/sub"))
-  expect taken.problems == [Problem { path: "b/sub", reason: :failed(:changed) }]
+  (taken, problems) = taken_with_change(["a", "b"], () => io.rename("a/sub", "b/sub"))
+  expect problems == [Problem { path: "b/sub", reason: :failed(:changed) }]
 
   whole = taken.selection.tally
   expect rows_of(taken.parts, drop_spare(taken.parts, whole, 20_480), whole)

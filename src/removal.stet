@@ -1,22 +1,21 @@
 // Works out what removing a selection of folders and files together would free.
 part lemmas/removal
 
-import io
 import ./links { FileId }
 import ./search { KeptFile, Search, is_listable, is_listing_of, lists_shared_files }
+import ./skipped { Problem }
 import ./step { Step, is_tally_of }
 import ./tally { Holding, Tally, Totals }
 import ./target { examine }
 import ./trail { Trail }
-import ./walk { Problem, Walker }
+import ./walk { Walker }
+import ./warnings { Warnings, take_warnings }
 
 pub data Forecast {
   totals: Totals,        // the private space is what would be freed
   kept: List<KeptFile>,  // the largest first
   changed: List<Text>,   // files whose links couldn't be counted, which aren't counted as freed
-  problems: List<Problem>,
-  mounts_left_out: List<Text>,
-  mount_table_failure: io.Error?,
+  warnings: Warnings,
   search_problems: List<Problem>,  // empty if every link was found anyway
   source: ProofOnly<Source?>,
 }
@@ -70,9 +69,7 @@ pub fn forecast(selected: [Path], searched: [Path]) -> Forecast {
 
   for target in targets { target.confirm() }
 
-  problems = walker.take_problems()
-  mounts_left_out = walker.mounts_left_out()
-
+  warnings = take_warnings(edit walker)
   var search = Search.new(selection.kept_files())
   search.run(edit walker, searched, selection.tally)
 
@@ -89,9 +86,7 @@ pub fn forecast(selected: [Path], searched: [Path]) -> Forecast {
     totals: selection.tally.totals,
     kept: search.kept.values().sorted_by(file => -file.bytes),
     changed: selection.changed_files(),
-    problems,
-    mounts_left_out,
-    mount_table_failure: walker.mount_table_failure(),
+    warnings,
     search_problems: search.problems(),
     source: proof_only(source),
   }

@@ -1,4 +1,5 @@
 import file_details
+import io
 import system { FakeDisk, FileTime }
 import tasks
 import unix { Entry }
@@ -34,7 +35,7 @@ test "an unreadable folder makes the total incomplete, and its links don't count
   file_details.chmod("a/closed", 0)
   result = forecast(["a"], [])
   expect result.totals == Totals { private: 2 * folder, shared: 1024, is_complete: false }
-  expect result.problems == [Problem { path: "a/closed", reason: :failed(:denied) }]
+  expect result.warnings.problems == [Problem { path: "a/closed", reason: :failed(:denied) }]
 }
 
 test "only real folders and files can be selected" {
@@ -156,7 +157,8 @@ test "what the search can't read matters only if a link is missing, and never to
   expect forecast(["t/old"], ["gone", "t"]).search_problems.is_empty()
 
   result = forecast(["t/older"], ["t", "gone"])
-  expect result.totals == Totals { private: folder, shared: 512 } and result.problems.is_empty()
+  expect result.totals == Totals { private: folder, shared: 512 }
+    and result.warnings.problems.is_empty()
   expect result.search_problems == [
     Problem { path: "t/closed", reason: :failed(:denied) },
     Problem { path: "gone", reason: :failed(:missing) },
@@ -206,7 +208,8 @@ test "a folder that vanishes ahead of the search matters only if a link is missi
   }
 
   result = forecast(["old"], searched)
-  expect result.totals == Totals { private: folder, shared: 512 } and result.problems.is_empty()
+  expect result.totals == Totals { private: folder, shared: 512 }
+    and result.warnings.problems.is_empty()
   expect result.search_problems
     == if searched.size == 1 { [Problem { path: "t/z", reason: :failed(:missing) }] } else { [] }
 }

@@ -6,8 +6,8 @@ import system
 import ./plan { Plan }
 import ./removal { Forecast }
 import ./search { KeptFile }
+import ./skipped { Problem }
 import ./survey { Row }
-import ./walk { Problem }
 
 pub type Units = readable | bytes
 

@@ -4,9 +4,10 @@ import io
 import system
 import ./links { ByteCount, FileId, Link }
 import ./mounts { MountTable }
+import ./skipped { Problem }
 import ./tally { Holding, Tally }
 import ./trail { Trail }
-import ./walk { Problem, Walker }
+import ./walk { Walker }
 
 // A file in the selection that would outlive its removal.
 pub data KeptFile {
@@ -127,7 +128,7 @@ fn Search.look_in(edit self, edit walker: Walker, tops: [Path], selected: Tally)
       }
     }
 
-    @unread.append(walker.take_problems())
+    @unread.append(walker.skipped.take_problems())
   }
 }
 

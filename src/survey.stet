@@ -1,11 +1,11 @@
 // Works out the private and shared space of every folder in a tree.
 part lemmas/survey
 
-import io
 import ./step { Step, is_all_read, is_tally_of, links_in }
 import ./tally { Tally, Totals }
 import ./trail { Trail }
-import ./walk { Problem, Walker }
+import ./walk { Walker }
+import ./warnings { Warnings, take_warnings }
 
 type RowId = index of Builder.rows
 
@@ -16,9 +16,7 @@ pub spec data Source { start: Int, end: Int, tally: Tally }
 
 pub data Survey {
   rows: List<Row>,  // each folder before its subfolders, and of those the most private space first
-  problems: List<Problem>,
-  mounts_left_out: List<Text>,
-  mount_table_failure: io.Error?,
+  warnings: Warnings,
   changed_files: Size,  // how many changed during the walk, so that their links couldn't be counted
   steps: ProofOnly<List<Step>>,  // the whole walk
 }
@@ -68,9 +66,7 @@ pub fn survey(top: Path, max_depth: Size? = none) -> Survey {
   walker.walk(top, step => builder.take_step(step))
   Survey {
     rows: builder.rows_in_order(),
-    problems: walker.problems,
-    mounts_left_out: walker.mounts_left_out(),
-    mount_table_failure: walker.mount_table_failure(),
+    warnings: take_warnings(edit walker),
     changed_files: builder.open[0].tally.files.count((_, held) => not held.is_trusted()),
     steps: builder.steps,
   }

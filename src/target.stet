@@ -16,6 +16,24 @@ pub fn Target.path(self) -> Path {
   }
 }
 
+// Tells a target from every other, however its path is spelled.
+pub type TargetId = folder(FileId) | file(Slot)
+
+pub fn Target.id(self) -> TargetId {
+  match self {
+    :folder(folder) => :folder(folder.id)
+    :file(file) => :file(file.slot)
+  }
+}
+
+// A file's own device may be that of a layer in an overlay, so this gives its folder's.
+pub fn TargetId.device(self) -> Int {
+  match self {
+    :folder(id) => id.device
+    :file(slot) => slot.folder.device
+  }
+}
+
 pub data NamedFolder { path: Path, id: FileId }
 
 // Its size and its links aren't kept, since they may change before its turn.

@@ -100,7 +100,7 @@ fn expect_none_missed(files_before: Int, changes: [Change]) -> Size {
     }
   })
 
-  walker.problems.size
+  walker.skipped.problems.size
 }
 
 type FileCount = Int where 1 <= it <= 8

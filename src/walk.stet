@@ -10,37 +10,18 @@ import ./links { FileId, Link, id_of, link_of }
 import ./mounts { MountTable }
 import ./named_files { NamedFiles }
 import ./settler { Settler }
+import ./skipped { Reason, Skipped }
 import ./step { Step }
-import ./target { NamedFile, Slot, Target }
+import ./target { NamedFile, Target }
 import ./trail { Trail }
 
-pub type Reason = failed(FsError) | too_deep
-pub data Problem { path: Text, reason: Reason }
-
-// What a walk can begin at.
-pub type Top = folder(FileId) | file(Slot)
-
-// A file's own device may be that of a layer in an overlay.
-pub fn Top.device(self) -> Int {
-  match self {
-    :folder(id) => id.device
-    :file(slot) => slot.folder.device
-  }
-}
-
-// A subfolder or a named file that a walk passed over, because an earlier walk had met it.
-pub data Overlap { path: Trail, inner: Top }
-
 pub type Walker {
-  pub readonly problems: List<Problem> = [],
   pub readonly mounts: MountTable,
-  mount_points: List<(FileId?, Text)> = [],  // those left out. Some can't be examined.
-  tops: Set<FileId> = Set(),
-  overlaps: List<Overlap> = [],
-  walk_number: Int = 0,
-  visited: Map<FileId, Int> = Map(),  // the number of the walk that entered each folder
+  pub readonly starting_folders: List<FileId> = [],  // where each walk began, in order
+  visited: Map<FileId, Size> = Map(),  // the number of the walk that entered each folder
   named_files: NamedFiles,
   settler: Settler = Settler.new(),
+  pub skipped: Skipped = Skipped {},  // The walker only adds to this, for its caller to read.
 }
 
 // It has to know the named files from the start, since a folder's walk may get to one first. That a
@@ -49,29 +30,7 @@ pub fn Walker.new(targets: [Target] = []) -> Walker {
   Walker { mounts: MountTable.read(), named_files: NamedFiles.new(targets) }
 }
 
-// If there's one, then only a folder on another device is known for a mount point.
-pub fn Walker.mount_table_failure(self) -> io.Error? { @mounts.failure }
-
-// The mount points that walks have passed by, unless they had a walk of their own.
-pub fn Walker.mounts_left_out(self) -> List<Text> { @mounts_left_out_of(@tops) }
-
-// The same, if only the walks of the `counted` folders go into the totals.
-pub fn Walker.mounts_left_out_of(self, counted: Set<FileId>) -> List<Text> {
-  paths = @mount_points.filter_map(((id, path)) => if id is some(top) and counted.has(top) {
-    none
-  } else {
-    path
-  })
-
-  // A file may have been both named and passed by.
-  Set.of(paths).map(path => copy path)
-}
-
-// Returns the problems so far, and forgets them.
-pub fn Walker.take_problems(edit self) -> List<Problem> { replace(edit @problems, []) }
-
-// Returns the overlaps so far, and forgets them.
-pub fn Walker.take_overlaps(edit self) -> List<Overlap> { replace(edit @overlaps, []) }
+fn Walker.walk_number(self) -> Size { @starting_folders.size }
 
 // Walks one of the targets that this walker was made with. Fails if it isn't what it was.
 pub fn Walker.walk_target<E>(edit self, target: Target, visit: fn(Step) fails E) {
@@ -91,12 +50,13 @@ fn Walker.meet_named_file<E>(edit self, file: NamedFile, visit: fn(Step) fails E
   (metadata, unsettled) =
     @settler.look(() => file.look_up()) else fail io.error(file.path, :changed)
   link = link_of(metadata, unsettled) else fail io.error(file.path, :too_large)
+  trail = Trail.top(file.path.display())
   is_mount_point = @mounts.has_point(file.location) catch reason {
-    return @report(Trail.top(file.path.display()), :failed(reason), visit)
+    return @report(trail, :failed(reason), visit)
   }
 
   if is_mount_point {
-    @mount_points.push((file.id, file.path.display()))
+    @skipped.add_mount_point(trail, file.id)
   } else if not @named_files.met.has(file.slot) {
     @named_files.meet(file.slot, link, visit)
   }
@@ -122,8 +82,7 @@ pub fn Walker.walk<E>(
   if @visited.has(id_of(metadata)) { return }
 
   own_blocks = link_of(metadata) else fail io.error(top, :too_large)
-  @tops.add(own_blocks.file)
-  @walk_number += 1
+  @starting_folders.push(own_blocks.file)
   @enter(trail, own_blocks, visit)
   match take opened {
     :open(folder) => {
@@ -171,7 +130,7 @@ fn Walker.walk_below<E>(edit self, take descent: Descent, bounds: Bounds, visit:
       :lost(reason) => fail failure_at(path, reason)
     } catch io.Error(e) {
       if bounds.is_in_table(descent.relative_path) {
-        @mount_points.push((none, path.text()))
+        @skipped.add_mount_point(path, none)
       } else {
         @report(path, :failed(e.reason), visit)
       }
@@ -192,14 +151,13 @@ fn Walker.meet_file<E>(
 
   // Its device says nothing, since an overlay gives each file that of the layer it's in.
   if bounds.is_in_table(descent.relative_path) {
-    @mount_points.push((id_of(metadata), path.text()))
-    return
+    return @skipped.add_mount_point(path, id_of(metadata))
   }
 
   link = link_of(metadata, unsettled) else fail failure_at(path, :too_large)
   slot = @named_files.find(descent.folder_id(), path.name) else return visit(:file(path, link))
   if @named_files.met.has(slot) {
-    @overlaps.push(Overlap { path, inner: :file(slot) })
+    @skipped.add_overlap(path, :file(slot))
   } else {
     @named_files.meet(slot, link, visit)
   }
@@ -215,16 +173,14 @@ fn Walker.meet_folder<E>(
   bounds: Bounds,
   visit: fn(Step) fails E,
 ) {
-  if bounds.leaves_out(id, descent.relative_path) {
-    @mount_points.push((id, path.text()))
-    return
-  }
+  if bounds.leaves_out(id, descent.relative_path) { return @skipped.add_mount_point(path, id) }
 
-  if @visited.get(id) is some(earlier_walk) {
+  if @visited.get(id) is some(entered_by) {
+    if entered_by != @walk_number() { return @skipped.add_overlap(path, :folder(id)) }
+
     // One walk meets a folder twice if it was moved meanwhile, or by a bind mount of a wanted disk.
     // A search has seen its links either way.
-    if earlier_walk == @walk_number and not bounds.is_wanted(id) { fail failure_at(path, :changed) }
-    if earlier_walk != @walk_number { @overlaps.push(Overlap { path, inner: :folder(id) }) }
+    if not bounds.is_wanted(id) { fail failure_at(path, :changed) }
     return
   }
 
@@ -272,11 +228,11 @@ fn Walker.enter<E>(edit self, path: Trail, own_blocks: Link, visit: fn(Step) fai
     @visited.has(folder) == (folder == own_blocks.file or (old @visited).has(folder))
   }
 
-  @visited[own_blocks.file] = @walk_number
+  @visited[own_blocks.file] = @walk_number()
   visit(:enter(path, own_blocks))
 }
 
 fn Walker.report<E>(edit self, path: Trail, reason: Reason, visit: fn(Step) fails E) {
-  @problems.push(Problem { path: path.text(), reason })
+  @skipped.add_problem(path, reason)
   visit(:unreadable)
 }

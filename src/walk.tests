@@ -2,7 +2,9 @@ import system { FakeDisk }
 import tasks
 import unix { FileIdentity }
 import ./disks { at, device_of, make_file }
+import ./skipped { Problem }
 import ./target { examine }
+import ./warnings { mounts_left_out }
 
 with Fs, Disk, FileInfo, FileControl = FakeDisk.new()
 
@@ -26,7 +28,7 @@ test "a walk nests folders, and gives each link's blocks and count" {
   make_file(0, ["t/z"])
   var walker = Walker.new()
   expect walker.steps("t") == "t( t/a( t/a/f=1024x2 ) t/ab( t/ab/g=1024x2 ) t/z=0x1 )"
-  expect walker.problems.is_empty()
+  expect walker.skipped.problems.is_empty()
 }
 
 test "a symbolic link is counted itself, and isn't followed" {
@@ -44,7 +46,7 @@ test "folders that overlap are walked once, in either order" {
   expect outer_first.steps("t/a") == "" and outer_first.steps("t/a/..") == ""
   expect inner_first.steps("t/a") == "t/a( t/a/f=512x1 )"
   expect inner_first.steps("t") == "t( )"
-  expect outer_first.problems.is_empty() and inner_first.problems.is_empty()
+  expect outer_first.skipped.problems.is_empty() and inner_first.skipped.problems.is_empty()
 }
 
 test "a walk tells which folders of earlier walks it passed over" {
@@ -52,7 +54,7 @@ test "a walk tells which folders of earlier walks it passed over" {
   var walker = Walker.new()
   passed_over = ["t/a/x", "u", "t/a", "t", "t/b"].map(top => {
     _ = walker.steps(at(top))
-    walker.take_overlaps().map(overlap => overlap.path.text())
+    walker.skipped.take_overlaps().map(overlap => overlap.path.text())
   })
 
   expect passed_over == [[], [], ["./t/a/x"], ["./t/a"], []]
@@ -64,7 +66,7 @@ test "what can't be read belongs to the nearest folder, and the walk goes on" {
   file_details.chmod("t/listed", 0o400)
   var walker = Walker.new()
   expect walker.steps("t") == "t( t/closed( ? ) t/listed( ? ? ) t/open( t/open/f=512x1 ) )"
-  expect walker.problems == ["t/closed", "t/listed/f", "t/listed/sub"].map(path => Problem {
+  expect walker.skipped.problems == ["t/closed", "t/listed/f", "t/listed/sub"].map(path => Problem {
     path,
     reason: :failed(:denied),
   })
@@ -120,7 +122,7 @@ test "a listed folder that has gone is named and isn't entered, whatever has tak
   })
 
   expect steps.join(" ") == "t( t/a=512x1 ? t/c=512x1 )"
-  expect walker.problems == [Problem { path: "t/b", reason: :failed(reason) }]
+  expect walker.skipped.problems == [Problem { path: "t/b", reason: :failed(reason) }]
 }
 
 // Makes this the next listing, though the disk may have changed since.
@@ -159,9 +161,8 @@ test "another disk is left out, unless it has a walk of its own or is wanted" {
   make_file(1, ["t/disk/f"])
   Fs.mount("t/disk")
   var walker = Walker.new()
-  expect walker.steps("t") == "t( )" and walker.mounts_left_out() == ["t/disk"]
-  expect walker.steps("t/disk") == "t/disk( t/disk/f=512x1 )"
-    and walker.mounts_left_out().is_empty()
+  expect walker.steps("t") == "t( )" and mounts_left_out(walker) == ["t/disk"]
+  expect walker.steps("t/disk") == "t/disk( t/disk/f=512x1 )" and mounts_left_out(walker).is_empty()
 
   var seeker = Walker.new()
   expect seeker.steps("t", [device_of("t/disk")]) == "t( t/disk( t/disk/f=512x1 ) )"
@@ -176,7 +177,7 @@ test "bind mounts on the same disk are left out, of files as well as folders" {
 
   var walker = Walker.new()
   expect walker.steps("t") == "t( t/own=512x1 )"
-  expect walker.mounts_left_out() == ["t/bound", "t/hosts"]
+  expect mounts_left_out(walker) == ["t/bound", "t/hosts"]
 }
 
 // Not even root may examine another user's FUSE mount.
@@ -185,7 +186,7 @@ test "a mount point that can't be examined is left out like any other" {
   Fs.write_file("/proc/self/mountinfo", "2 1 0:50 / /here/t/fuse rw\n")
   Fs.denied = ["t/fuse"]
   var walker = Walker.new()
-  expect walker.steps("t") == "t( t/own=512x1 )" and walker.mounts_left_out() == ["t/fuse"]
+  expect walker.steps("t") == "t( t/own=512x1 )" and mounts_left_out(walker) == ["t/fuse"]
 }
 
 // Otherwise a search would name it as one of the file's links, and stop short of a real one.
@@ -218,7 +219,9 @@ test "a folder that the search meets twice is searched once, whichever name is t
     },
   )
 
-  expect met == ["t/a/f"] and walker.problems.is_empty() and walker.mounts_left_out().is_empty()
+  expect met == ["t/a/f"]
+    and walker.skipped.problems.is_empty()
+    and mounts_left_out(walker).is_empty()
 }
 
 test "a folder isn't walked if its mounts can't be told" {
@@ -266,7 +269,7 @@ test "a deep walk keeps few folders open, and finds each of the others again" {
     expect Fs.open_count() <= 70
   })
 
-  expect files == 40 and walker.problems.is_empty()
+  expect files == 40 and walker.skipped.problems.is_empty()
 }
 
 test "a tree that was just made is walked in full, with one short wait" {
@@ -297,7 +300,7 @@ test "a named file is met once, in my first spelling, before or after its folder
 
   (steps, walker) = steps_of(["./t/g", "t"])
   expect steps == ["./t/g=512x2", "t( t/f=512x2 )"]
-  expect walker.overlaps.map(overlap => overlap.path.text()) == ["t/g"]
+  expect walker.skipped.overlaps.map(overlap => overlap.path.text()) == ["t/g"]
 }
 
 test "a named file is met even if its folder's walk couldn't get to it" {
@@ -310,7 +313,7 @@ test "a named file that's a mount point is left out, with one warning" {
   make_file(1, ["t/hosts"])
   Fs.write_file("/proc/self/mountinfo", "3 1 8:1 /etc/hosts /here/t/hosts rw\n")
   (steps, walker) = steps_of(["t/hosts", "t", "t/hosts"])
-  expect steps == ["", "t( )", ""] and walker.mounts_left_out() == ["t/hosts"]
+  expect steps == ["", "t( )", ""] and mounts_left_out(walker) == ["t/hosts"]
 }
 
 test "nor is it counted if that can't be told" {
@@ -318,7 +321,8 @@ test "nor is it counted if that can't be told" {
   Fs.write_file("/proc/self/mountinfo", "2 1 8:1 /x /elsewhere rw\n")
   FileInfo.real_path_of.answer_next(:failed(:other))
   (steps, walker) = steps_of(["f"])
-  expect steps == ["?"] and walker.problems == [Problem { path: "f", reason: :failed(:other) }]
+  expect steps == ["?"]
+    and walker.skipped.problems == [Problem { path: "f", reason: :failed(:other) }]
 }
 
 type FileChange = link(u8) | unlink(u8) | grow | truncate | close
