@@ -2,12 +2,10 @@
 import ./choice { Choice, Part, all_of, drop_spare }
 import ./links { FileId, Link, Status }
 import ./need { Need }
-import ./removal { Selection }
+import ./selector { Selector, select }
 import ./spelling
-import ./step { Step }
 import ./tally { Tally, Totals }
-import ./target { Target, TargetId, examine }
-import ./walk { Walker }
+import ./target { TargetId }
 import ./warnings { Warnings, take_warnings }
 
 // The totals are those of this folder or file together with the rows above it.
@@ -27,15 +25,33 @@ pub data Plan {
 
 // The most dispensable comes first.
 pub fn plan(paths: [Path], needed: Need? = none) -> Plan {
-  targets = paths.map(path => examine(path))
+  // The spelling has to be done before `select` confirms the paths, or a real path could be that of
+  // something which had just taken the name.
+  var (selector, decision) = select(paths, (edit turns) => decide(edit turns, needed))
+  Decision { parts, verdict, chosen, to_remove } = take decision
+  whole = selector.selection.tally
+  Plan {
+    rows: rows_of(parts, chosen, whole),
+    verdict,
+    to_remove,
+    is_complete: whole.totals.is_complete,
+    changed: selector.selection.changed_files(),
+    warnings: take_warnings(edit selector.walker, dropped_folders(parts, chosen)),
+    device_count: Set.of(parts.filter_map(part => part.target?.device())).size,
+  }
+}
 
-  var walker = Walker.new(targets), taken = Taken {}
-  for target in targets {
-    taken.add(target, edit walker)
-    if verdict_on(taken.selection.tally.totals.private, needed) is :enough { break }
+data Decision { parts: List<Part>, verdict: Verdict, chosen: Choice, to_remove: List<Text> }
+
+// Walks targets until there's enough, and then chooses among them.
+fn decide(edit selector: Selector, needed: Need?) -> Decision {
+  var taken = Taken {}
+  while selector.has_next() {
+    taken.add_next(edit selector)
+    if verdict_on(selector.selection.tally.totals.private, needed) is :enough { break }
   }
 
-  whole = taken.selection.tally
+  whole = selector.selection.tally
   verdict = verdict_on(whole.totals.private, needed)
   chosen = if verdict is :enough and needed is some(bytes) {
     drop_spare(taken.parts, whole, bytes)
@@ -46,22 +62,11 @@ pub fn plan(paths: [Path], needed: Need? = none) -> Plan {
   var to_remove = List<Text>()
   for number, removed_with in chosen {
     if verdict is :enough and removed_with == number {
-      to_remove.push(spelling.for_rm(targets[number].path(), walker.mounts))
+      to_remove.push(spelling.for_rm(selector.targets[number].path(), selector.walker.mounts))
     }
   }
 
-  // This comes last, or a real path could be that of something which had just taken the name.
-  for target in targets[..taken.parts.size] { target.confirm() }
-
-  Plan {
-    rows: rows_of(taken.parts, chosen, whole),
-    verdict,
-    to_remove,
-    is_complete: whole.totals.is_complete,
-    changed: taken.selection.changed_files(),
-    warnings: take_warnings(edit walker, dropped_folders(taken.parts, chosen)),
-    device_count: Set.of(taken.parts.filter_map(part => part.target?.device())).size,
-  }
+  Decision { parts: take taken.parts, verdict, chosen, to_remove }
 }
 
 fn verdict_on(freed: i128, needed: Need?) -> Verdict {
@@ -83,39 +88,36 @@ fn dropped_folders(parts: [Part], chosen: Choice) -> Set<FileId> {
 
 // The folders and files that have been walked so far.
 type Taken {
-  selection: Selection = Selection.new(),
-  parts: List<Part> = [],
+  parts: List<Part> = [],                  // one for each target, in order
   outermost: Map<TargetId, Size> = Map(),  // the parts that no later walk came to
 }
 
-fn Taken.add(edit self, target: Target, edit walker: Walker) {
+fn Taken.add_next(edit self, edit selector: Selector) {
   number = @parts.size
-  @parts.push(Part { path: target.path().display() })
-  walker.walk_target(target, step => @take_step(step))
+  var part = Part { path: selector.targets[number].path().display() }
+  selector.walk_next(step => match step {
+    :enter(_, link) | :file(_, link) => part.files.push(link.file)
+    :unreadable => part.is_all_read = false
+    :leave => {}
+  })
 
-  for overlap in walker.skipped.take_overlaps() {
+  for overlap in selector.walker.skipped.take_overlaps() {
     if @outermost.swap_remove(overlap.inner) is some(inner) {
       @parts[inner].outer = number
     } else {
       // It was moved here from another part. This one has to be marked, in case that's dropped.
-      walker.skipped.add_problem(overlap.path, :failed(:changed))
-      @take_step(:unreadable)
+      selector.mark_unread(overlap.path, :failed(:changed))
+      part.is_all_read = false
     }
   }
 
-  if @parts[number].files.is_empty() { return }
-  @parts[number].target = target.id()
-  @outermost[target.id()] = number
-}
-
-fn Taken.take_step(edit self, step: Step) {
-  @selection.take_step(step)
-  edit part = @parts[@parts.size - 1]
-  match step {
-    :enter(_, link) | :file(_, link) => part.files.push(link.file)
-    :unreadable => part.is_all_read = false
-    :leave => {}
+  if not part.files.is_empty() {
+    id = selector.targets[number].id()
+    part.target = id
+    @outermost[id] = number
   }
+
+  @parts.push(part)
 }
 
 // The rows are added up only after the last walk, which may find that an earlier file has changed.

@@ -57,28 +57,26 @@ test "a folder that the walk above it can't reach is named beside it" {
 }
 
 // Walks each folder in turn, and makes the change after the first.
-fn taken_with_change(folders: [Path], change: fn() fails io.Error) -> (Taken, List<Problem>) {
-  var walker = Walker.new(), taken = Taken {}
-  for number, folder in folders {
-    taken.add(examine(folder), edit walker)
-    if number == 0 {
-      _ = tasks.sleep(1s)  // so that a change gets a later time
-      change()
-    }
-  }
-
-  (taken, walker.skipped.problems)
+fn taken_with_change(folders: [Path], change: fn() fails io.Error) -> (Selector, Taken) {
+  select(folders, (edit selector) => {
+    var taken = Taken {}
+    taken.add_next(edit selector)
+    _ = tasks.sleep(1s)  // so that a change gets a later time
+    change()
+    while selector.has_next() { taken.add_next(edit selector) }
+    taken
+  })
 }
 
 test "a file that a later walk finds changed isn't freed in the rows above, and marks them" {
   make_file(1024, ["a/f"])
   for name in ["b", "c"] { io.make_folders(at(name)) }
-  (taken, _) = taken_with_change(["a", "b", "c"], () => io.rename("a/f", "c/f"))
-  whole = taken.selection.tally
+  (selector, taken) = taken_with_change(["a", "b", "c"], () => io.rename("a/f", "c/f"))
+  whole = selector.selection.tally
   rows = rows_of(taken.parts, all_of(taken.parts), whole)
   expect rows.map(row => row.adds) == [folder_bytes, folder_bytes, folder_bytes]
   expect rows.all(row => row.totals.shared == 1024 and not row.totals.is_complete)
-  expect taken.selection.changed_files() == ["c/f"]
+  expect selector.selection.changed_files() == ["c/f"]
 
   // The folder that showed the change is dropped, and the file still doesn't count.
   expect rows_of(taken.parts, drop_spare(taken.parts, whole, folder_bytes + 1), whole) == rows[..2]
@@ -87,10 +85,10 @@ test "a file that a later walk finds changed isn't freed in the rows above, and 
 test "a folder that's moved from one walk into a later one is named, and marks its new place" {
   make_file(1024, ["a/sub/f"])
   make_file(20_480, ["b/f"])
-  (taken, problems) = taken_with_change(["a", "b"], () => io.rename("a/sub", "b/sub"))
-  expect problems == [Problem { path: "b/sub", reason: :failed(:changed) }]
+  (selector, taken) = taken_with_change(["a", "b"], () => io.rename("a/sub", "b/sub"))
+  expect selector.walker.skipped.problems == [Problem { path: "b/sub", reason: :failed(:changed) }]
 
-  whole = taken.selection.tally
+  whole = selector.selection.tally
   expect rows_of(taken.parts, drop_spare(taken.parts, whole, 20_480), whole)
     == [Row { path: "b", adds: 24_576, totals: Totals { private: 24_576, is_complete: false } }]
 }

@@ -2,13 +2,13 @@
 part lemmas/removal
 
 import ./links { FileId }
-import ./search { KeptFile, Search, is_listable, is_listing_of, lists_shared_files }
+import ./search { KeptFile, Search, kept_files, lists_shared_files }
+import ./selection { lists_changed_files }
+import ./selector { select_all }
 import ./skipped { Problem }
 import ./step { Step, is_tally_of }
 import ./tally { Holding, Tally, Totals }
-import ./target { examine }
 import ./trail { Trail }
-import ./walk { Walker }
 import ./warnings { Warnings, take_warnings }
 
 pub data Forecast {
@@ -26,13 +26,6 @@ pub spec data Source {
   tally: Tally,
   names: Map<FileId, Trail>,
   kept: Map<FileId, KeptFile>,
-}
-
-// Whether each file whose links couldn't be counted has its name in `changed`.
-pub spec fn lists_changed_files(changed: [Text], names: Map<FileId, Trail>, tally: Tally) -> Bool {
-  every file, held in tally.files {
-    held.is_trusted() or (names.get(file) is some(name) and changed.has(name.text()))
-  }
 }
 
 // The totals come from the selection alone. `searched` only says where to look for the other links.
@@ -59,19 +52,11 @@ pub fn forecast(selected: [Path], searched: [Path]) -> Forecast {
 
   claim if succeeds and result.totals.is_complete { result.changed.is_empty() }
 
-  // A mistake in the last name shouldn't have to wait for the walks of the others.
-  targets = selected.map(path => examine(path))
-
-  var walker = Walker.new(targets), selection = Selection {}
-  for target in targets {
-    walker.walk_target(target, step => selection.take_step(step))
-  }
-
-  for target in targets { target.confirm() }
-
-  warnings = take_warnings(edit walker)
-  var search = Search.new(selection.kept_files())
-  search.run(edit walker, searched, selection.tally)
+  var selector = select_all(selected)
+  warnings = take_warnings(edit selector.walker)
+  selection = selector.selection
+  var search = Search.new(kept_files(selection))
+  search.run(edit selector.walker, searched, selection.tally)
 
   spec source = Source {
     steps: selection.steps,
@@ -90,61 +75,4 @@ pub fn forecast(selected: [Path], searched: [Path]) -> Forecast {
     search_problems: search.problems(),
     source: proof_only(source),
   }
-}
-
-pub type Selection {
-  pub readonly tally: Tally = Tally.new(),
-  names: Map<FileId, Trail> = Map(),  // a name for each file that was ever seen to be shared
-  steps: ProofOnly<List<Step>> = proof_only([]),
-}
-  claim is_tally_of(@tally, @steps)
-  claim every file, held in @tally.files { held.is_private() or @names.has(file) }
-  claim every file, _ in @names { @tally.files.has(file) }
-
-pub fn Selection.new() -> Selection { Selection {} }
-
-pub fn Selection.take_step(edit self, step: Step) {
-  claim @steps == old @steps + [step]
-
-  @steps = proof_only(@steps + [step])
-  match step {
-    :enter(path, link) | :file(path, link) => {
-      @tally.add(link)
-      if not @tally.files[link.file].is_private() and not @names.has(link.file) {
-        @names[link.file] = path
-      }
-    }
-    :unreadable => @tally.mark_incomplete()
-    :leave => {}
-  }
-}
-
-pub fn Selection.kept_files(self) -> Map<FileId, KeptFile> {
-  claim lists_shared_files(result, @tally)
-
-  var kept = Map<FileId, KeptFile>()
-  for file, path in @names {
-    invariant every id, listed in kept { is_listing_of(listed, id, @tally) }
-    invariant every id, _ in @names {
-      _rest.has(id) or kept.has(id) == is_listable(@tally.files[id])
-    }
-
-    held = @tally.files[file]
-    if held.is_private() or not held.is_trusted() { continue }
-    unfound_links = held.status.link_count - held.links_inside
-    kept[file] = KeptFile { path: path.text(), bytes: held.status.bytes, unfound_links }
-  }
-
-  kept
-}
-
-pub fn Selection.changed_files(self) -> List<Text> {
-  claim lists_changed_files(result, @names, @tally)
-  claim if @tally.totals.is_complete { result.is_empty() }
-
-  @names.filter_map((file, path) => if @tally.files[file].is_trusted() {
-    none
-  } else {
-    path.text()
-  })
 }

@@ -4,6 +4,7 @@ import io
 import system
 import ./links { ByteCount, FileId, Link }
 import ./mounts { MountTable }
+import ./selection { Selection }
 import ./skipped { Problem }
 import ./tally { Holding, Tally }
 import ./trail { Trail }
@@ -18,11 +19,11 @@ pub data KeptFile {
   has_changed: Bool = false,     // since the selection's walk, so those two may be wrong
 }
 
-pub spec fn is_listable(held: Holding) -> Bool { not held.is_private() and held.is_trusted() }
+spec fn is_listable(held: Holding) -> Bool { not held.is_private() and held.is_trusted() }
 
 // Whether the file is shared, `listed` has its size, and each of its links that's outside the tally
 // is either named or counted as not found.
-pub spec fn is_listing_of(listed: KeptFile, file: FileId, tally: Tally) -> Bool {
+spec fn is_listing_of(listed: KeptFile, file: FileId, tally: Tally) -> Bool {
   tally.files.get(file) is some(held)
     and is_listable(held)
     and listed.bytes == held.status.bytes
@@ -33,6 +34,26 @@ pub spec fn is_listing_of(listed: KeptFile, file: FileId, tally: Tally) -> Bool 
 pub spec fn lists_shared_files(kept: Map<FileId, KeptFile>, tally: Tally) -> Bool {
   (every file, held in tally.files { kept.has(file) or not is_listable(held) })
     and every file, listed in kept { is_listing_of(listed, file, tally) }
+}
+
+// The files to search for, with none of their other links found yet.
+pub fn kept_files(selection: Selection) -> Map<FileId, KeptFile> {
+  claim lists_shared_files(result, selection.tally)
+
+  var kept = Map<FileId, KeptFile>()
+  for file, path in selection.names {
+    invariant every id, listed in kept { is_listing_of(listed, id, selection.tally) }
+    invariant every id, _ in selection.names {
+      _rest.has(id) or kept.has(id) == is_listable(selection.tally.files[id])
+    }
+
+    held = selection.tally.files[file]
+    if held.is_private() or not held.is_trusted() { continue }
+    unfound_links = held.status.link_count - held.links_inside
+    kept[file] = KeptFile { path: path.text(), bytes: held.status.bytes, unfound_links }
+  }
+
+  kept
 }
 
 pub type Search {

@@ -1,7 +1,6 @@
 import system { FakeDisk }
 import tasks
 import ./disks { make_file }
-import ./removal { Selection }
 
 with Fs, Disk, FileInfo, FileControl = FakeDisk.new()
 
@@ -11,7 +10,7 @@ test "the search stops at the last link" {
   file_details.chmod("t/closed", 0)
   var walker = Walker.new(), selection = Selection.new()
   walker.walk("old", step => selection.take_step(step))
-  var search = Search.new(selection.kept_files())
+  var search = Search.new(kept_files(selection))
   search.run(edit walker, ["t"], selection.tally)
   expect search.is_done() and search.unread.is_empty()
 }
@@ -21,7 +20,7 @@ test "a link that's renamed ahead of the search doesn't silently stand in for an
   io.make_folders("t/b")
   var walker = Walker.new(), selection = Selection.new()
   walker.walk("old", step => selection.take_step(step))
-  var search = Search.new(selection.kept_files())
+  var search = Search.new(kept_files(selection))
   search.run(edit walker, ["t/a"], selection.tally)
   _ = tasks.sleep(1s)
   io.rename("t/a/f", "t/b/f")
@@ -34,7 +33,7 @@ test "a file is reported if the search meets more links than it has" {
   make_file(512, ["old/f", "t/f"])
   var walker = Walker.new(), selection = Selection.new()
   walker.walk("old", step => selection.take_step(step))
-  var search = Search.new(selection.kept_files())
+  var search = Search.new(kept_files(selection))
   walker.walk("t", step => if step is :file(path, link) {
     for _ in 0..2 { search.record(link, path, selection.tally) }
   })
