@@ -7,7 +7,8 @@ import ./plan { Plan }
 import ./removal { Forecast }
 import ./search { KeptFile }
 import ./skipped { Problem }
-import ./survey { Row }
+import ./survey
+import ./tally { Totals }
 
 pub type Units = readable | bytes
 
@@ -40,20 +41,36 @@ pub fn problem_text(problem: Problem) -> Text {
   "can't read {path_text(problem.path)}: {reason}"
 }
 
-// The mark has a column before the path, where no folder's name can imitate it or push it out of
-// sight. The first row includes all the others, so it says how much room the columns need.
-pub fn write_survey<E>(rows: [Row], units: Units, add: fn([u8]) fails E) {
-  whole = rows[0].totals
-  size_width = max(widest_readable_size, size_text(whole.private + whole.shared, units).size)
-  mark_width = if whole.is_complete { 0 } else { incomplete_mark.size + 2 }
+// A survey or a plan is a table with three sizes, a mark and a path. The mark comes before the
+// path, where no folder's name can imitate it or push it out of sight.
+type Columns { units: Units, size_width: Size, mark_width: Size }
 
-  add(table_line(["PRIVATE", "SHARED", "TOTAL"], size_width, "".pad_end(mark_width), "FOLDER"))
+// There's no column for the mark if every row is complete.
+fn Columns.new(units: Units, largest_size: i128, is_complete: Bool) -> Columns {
+  size_width = max(widest_readable_size, size_text(largest_size, units).size)
+  Columns { units, size_width, mark_width: if is_complete { 0 } else { incomplete_mark.size + 2 } }
+}
+
+fn Columns.heading(self, titles: [Text]) -> Text { @line(titles, "", "FOLDER") }
+
+fn Columns.row(self, sizes: [i128], is_complete: Bool, path: Str) -> Text {
+  mark = if is_complete { "" } else { incomplete_mark }
+  @line(sizes.map(bytes => size_text(bytes, @units)), mark, path_text(path))
+}
+
+fn Columns.line(self, cells: [Text], mark: Str, path: Str) -> Text {
+  sizes = cells.map(cell => cell.pad_start(@size_width)).join("  ")
+  "{sizes}  {mark.pad_end(@mark_width)}{path}\n"
+}
+
+// The first row includes all the others, so it says how much room the columns need.
+pub fn write_survey<E>(rows: [survey.Row], units: Units, add: fn([u8]) fails E) {
+  whole = rows[0].totals
+  columns = Columns.new(units, whole.private + whole.shared, whole.is_complete)
+  add(columns.heading(["PRIVATE", "SHARED", "TOTAL"]))
   for row in rows {
-    totals = row.totals
-    sizes = [totals.private, totals.shared, totals.private + totals.shared]
-    mark = if totals.is_complete { "" } else { incomplete_mark }
-    cells = sizes.map(bytes => size_text(bytes, units))
-    add(table_line(cells, size_width, mark.pad_end(mark_width), path_text(row.path)))
+    Totals { private, shared, is_complete } = row.totals
+    add(columns.row([private, shared, private + shared], is_complete, row.path))
   }
 }
 
@@ -69,30 +86,19 @@ pub fn write_plan<E>(found: Plan, units: Units, add: fn([u8]) fails E) {
   }
 }
 
-// The last row includes all the others, so it's marked if any is.
+// The last row includes all the others, so it's marked if any is. No row adds more than it frees.
 fn write_plan_table<E>(rows: [plan.Row], units: Units, add: fn([u8]) fails E) {
-  cells = rows.map(row => {
-    [row.adds, row.totals.private, row.totals.shared].map(bytes => size_text(bytes, units))
-  })
-
-  widest_cell = cells.flat_map(sizes => sizes.map(size => size.size)).max() else 0
-  size_width = max(widest_readable_size, widest_cell)
-  is_complete = rows[rows.size - 1].totals.is_complete
-  mark_width = if is_complete { 0 } else { incomplete_mark.size + 2 }
-
-  add(table_line(["ADDS", "FREED", "KEPT"], size_width, "".pad_end(mark_width), "FOLDER"))
-  for number, row in rows {
-    mark = if row.totals.is_complete { "" } else { incomplete_mark }
-    add(table_line(cells[number], size_width, mark.pad_end(mark_width), path_text(row.path)))
+  largest = rows.map(row => max(row.totals.private, row.totals.shared)).max() else 0
+  columns = Columns.new(units, largest, rows[rows.size - 1].totals.is_complete)
+  add(columns.heading(["ADDS", "FREED", "KEPT"]))
+  for row in rows {
+    Totals { private, shared, is_complete } = row.totals
+    add(columns.row([row.adds, private, shared], is_complete, row.path))
   }
 }
 
 fn mark_after_size(is_complete: Bool) -> Text {
   if is_complete { "" } else { " ({incomplete_mark})" }
-}
-
-fn table_line(sizes: [Text], size_width: Size, mark: Str, path: Str) -> Text {
-  "{sizes.map(size => size.pad_start(size_width)).join("  ")}  {mark}{path}\n"
 }
 
 // The totals come first, since the list of files can be very long.

@@ -1,6 +1,3 @@
-import ./plan
-import ./tally { Totals }
-
 test "sizes are readable or exact" {
   expect size_text(512, :readable) == "512 B"
   expect size_text(3 << 29, :readable) == "1.5 GiB"
