@@ -9,7 +9,7 @@ pub fn for_rm(path: Path, mounts: MountTable) -> Text {
   // `rm` never takes it for an option.
   claim if succeeds { not result.starts_with("-") }
 
-  spelled = (if is_direct(path) { path.display() } else { real_path(path, mounts) }) catch e {
+  spelled = (if is_direct(path) { path.display() } else { direct_path_to(path, mounts) }) catch e {
     fail io.error(path, e.reason)
   }
 
@@ -22,32 +22,40 @@ fn is_direct(path: Path) -> Bool {
   given = path.display()
   parts = given.split('/').filter(part => not part.is_empty())
   if parts.has("..") or parts.last() == "." { return false }
-
-  // A relative path may be direct though its real path is too long to work out.
-  names = parts.filter(part => part != ".")
-  if not given.starts_with("/") {
-    return not folders_on_the_way(names).any(folder => is_link(inside(".", folder)))
-  }
-
-  // There are no real paths without /proc. Then package.stet still lets a link be seen if it's in a
-  // folder that was named, which is where `rm` could remove it.
-  from_root = io.real_path(path) catch io.Error { reason: :missing, .. } {
-    return not folders_on_the_way(names).any(folder => {
-      is_link(inside("/", folder)) catch io.Error { reason: :denied, .. } { false }
-    })
-  }
-
-  from_root == "/{names.join("/")}"
+  not goes_through_link(path, parts.filter(part => part != "."))
 }
 
-fn folders_on_the_way(names: [Str]) -> List<Text> {
-  List.filled_by(max(names.size - 1, 0), last => names[..last + 1].join("/"))
+// `names` are the path's parts, without dots. A path from the root is compared with its real path,
+// since package.stet may hide the folders on its way. Otherwise each folder is looked at, which
+// works without /proc, and for a relative path whose real one is too long to work out.
+fn goes_through_link(path: Path, names: [Str]) -> Bool {
+  is_from_root = path.display().starts_with("/")
+  if is_from_root and real_path_if_any(path) is some(real) { return real != "/{names.join("/")}" }
+
+  folders = List.filled_by(max(names.size - 1, 0), last => names[..last + 1].join("/"))
+  folders.any(folder => is_visible_link(folder, is_from_root))
 }
 
-fn is_link(path: Path) -> Bool { file_details.metadata(path, follow: false)?.kind == :link }
+// There are no real paths without /proc.
+fn real_path_if_any(path: Path) -> Text? {
+  io.real_path(path) catch io.Error { reason: :missing, .. } { none }
+}
 
-// From the working folder if it's below that, and otherwise from the root.
-fn real_path(path: Path, mounts: MountTable) -> Text {
+// On the way from the root, package.stet lets a link be seen only in the working folder or in one
+// that was named, which is where `rm` could remove it.
+fn is_visible_link(folder: Str, is_from_root: Bool) -> Bool {
+  path = inside(if is_from_root { "/" } else { "." }, folder)
+  found = file_details.metadata(path, follow: false) catch e {
+    if is_from_root and e.reason is :denied { return false }
+    fail e
+  }
+
+  found?.kind == :link
+}
+
+// Returns a direct path to the same thing: from the working folder if it's below that, and
+// otherwise from the root.
+fn direct_path_to(path: Path, mounts: MountTable) -> Text {
   from_root = io.real_path(path)
   if below_here(from_root) is some(below) and io.is_same_file(path, inside(".", below)) {
     return below
