@@ -5,8 +5,8 @@ import ./links { FileId }
 import ./tally { Tally }
 import ./target { TargetId }
 
-// What the walk of one named folder or file met. That leaves out what earlier walks had met. To all
-// that follows, a file is like a folder with one link in it and no blocks of its own.
+// What the walk of one target met. That leaves out what earlier walks had met. A named file's part
+// has at most its one link, and only a folder's part can have others inside it.
 pub data Part {
   path: Text,
   target: TargetId? = none,  // none if its walk met nothing
@@ -15,8 +15,8 @@ pub data Part {
   outer: Size? = none,  // the later part whose walk came to this one's target
 }
 
-// For each part, the number of the folder that it's removed with, or none if it's spared. That's
-// its own number if its folder is still to be named.
+// For each part, the number of the part that it's removed with, or none if it's spared. That's its
+// own number if its target is to be named on the Remove line.
 pub type Choice = List<Size?>
 
 // Whether a part that's spared has a link to the file.
@@ -53,15 +53,15 @@ pub fn all_of(parts: [Part]) -> Choice {
 // Goes from the last part to the first, and drops each that `need` can do without. `whole` is the
 // tally of them all.
 //
-// The parts inside a folder come before it. So dropping it spares only its own part, and no part's
-// files have to be looked at twice.
+// Inner parts come before their outer one. So dropping that spares only its own files, and no
+// part's files have to be looked at twice.
 pub fn drop_spare(parts: [Part], whole: Tally, need: Int) -> Choice {
   proved require whole.totals.private >= need
   require every number, part in parts {
     if part.outer is some(outer) { number < outer < parts.size }
   }
 
-  // What's removed frees enough, and wouldn't without any one of the folders that are named.
+  // What's removed frees enough, and wouldn't without any one of the parts that are named.
   claim result.size == parts.size and freed_by(result, parts, whole) >= need
   claim every number in 0..parts.size {
     if result[number] == number {
@@ -69,7 +69,7 @@ pub fn drop_spare(parts: [Part], whole: Tally, need: Int) -> Choice {
     }
   }
 
-  // A part counts only if its folder is named, or is inside one that counts, and is then not named.
+  // A part counts only if it's named, or is inside one that counts, and is then not named.
   claim every number in 0..parts.size { follows_outer(number, parts, result) }
 
   var choice = all_of(parts), freed = whole.totals.private, spared = Set<FileId>()

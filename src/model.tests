@@ -151,11 +151,11 @@ test "so does one with files among the folders" (world: World, chosen: List<Pick
   world.expect_forecast(world.paths(chosen))
 }
 
-fn World.plan_rows(self, folders: [Text]) -> List<plan.Row> {
-  List.filled_by(folders.size, i => {
-    totals = @totals(folders[..i + 1])
-    adds = totals.private - @totals(folders[..i]).private
-    plan.Row { path: at(folders[i]).display(), adds, totals }
+fn World.plan_rows(self, named: [Text]) -> List<plan.Row> {
+  List.filled_by(named.size, i => {
+    totals = @totals(named[..i + 1])
+    adds = totals.private - @totals(named[..i]).private
+    plan.Row { path: at(named[i]).display(), adds, totals }
   })
 }
 
@@ -178,11 +178,12 @@ test "so does a plan with files among the folders" (world: World, chosen: List<P
   world.expect_rows(world.paths(chosen))
 }
 
-// The ticket's steps for --need, with a whole new total for each question.
-fn World.folders_to_remove(self, folders: [Text], needed: Int) -> List<Text>? {
+// Takes paths until they free enough, and then drops each that it can, from the last to the first.
+// It works out a whole new total for each question.
+fn World.paths_to_remove(self, named: [Text], needed: Int) -> List<Text>? {
   var left = List<Text>()
-  for folder in folders {
-    if @totals(left).private < needed { left.push(folder) }
+  for path in named {
+    if @totals(left).private < needed { left.push(path) }
   }
 
   if @totals(left).private < needed { return none }
@@ -193,11 +194,11 @@ fn World.folders_to_remove(self, folders: [Text], needed: Int) -> List<Text>? {
   left
 }
 
-fn World.expect_plan(self, folders: [Text], needed: Need) {
-  found = plan.plan(folders.map(path => at(path)), needed)
-  left = @folders_to_remove(folders, needed) else {
-    expect found.verdict == :short_by(needed - @totals(folders).private)
-    expect found.rows == @plan_rows(folders)
+fn World.expect_plan(self, named: [Text], needed: Need) {
+  found = plan.plan(named.map(path => at(path)), needed)
+  left = @paths_to_remove(named, needed) else {
+    expect found.verdict == :short_by(needed - @totals(named).private)
+    expect found.rows == @plan_rows(named)
     return
   }
 

@@ -140,8 +140,8 @@ fn Builder.finish_folder(edit self) {
   OpenFolder { path, tally, subfolders, entry } = @open.remove(@open.size - 1)
   depth = @open.size - 1
   proof steps_join(@steps, entry.start, @steps.size - 1, @steps.size)
-  is_too_deep = @max_depth is some(deepest) and depth > deepest
-  if not is_too_deep {
+  is_hidden_by_max_depth = @max_depth is some(deepest) and depth > deepest
+  if not is_hidden_by_max_depth {
     spec source = Source { start: entry.start, end: @steps.size, tally }
     @rows.push(FinishedFolder {
       row: Row { path: path.text(), totals: tally.totals },

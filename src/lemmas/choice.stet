@@ -37,7 +37,7 @@ proof fn sparing_never_frees_more(choice: [Size?], number: Int, parts: [Part], w
   }
 }
 
-// It makes no difference which folder a part is removed with.
+// It makes no difference which part another is removed with.
 proof fn counted_elsewhere(
   choice: [Size?],
   number: Int,
