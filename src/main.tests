@@ -24,7 +24,7 @@ test "a deep tree that's within the limit is counted in full" with scenarios {
   })
 }
 
-test "each command says which mounts they left out" with scenarios {
+test "each command says which mounts it left out" with scenarios {
   with_tree(:backups, () => {
     scenarios.write_file("/proc/self/mountinfo", "2 1 8:1 /x /here/backups/mon/log rw\n")
     stderr = "wouldfree: left out backups/mon/log, where something else is mounted\n"
@@ -35,7 +35,7 @@ test "each command says which mounts they left out" with scenarios {
   })
 }
 
-test "without the mount table, each command warns once, and answers as before" with scenarios {
+test "without the mount table, each command warns once, and gives the same answer" with scenarios {
   with_tree(:backups, () => {
     if each(false, true) { make(:close("backups/tue")) }
     command = each("survey backups", "free backups/mon backups/wed -s backups -s .", "plan backups")

@@ -146,7 +146,10 @@ test "a forecast matches the model" (world: World, chosen: List<Place>) {
   world.expect_forecast(world.folder_paths(chosen))
 }
 
-test "so does one with files among the folders" (world: World, chosen: List<Pick>) {
+test "a forecast with files among the folders matches the model" (
+  world: World,
+  chosen: List<Pick>,
+) {
   world.build()
   world.expect_forecast(world.paths(chosen))
 }
@@ -173,7 +176,10 @@ test "a plan matches the model, and each row agrees with free" (world: World, ch
   world.expect_rows(world.folder_paths(chosen))
 }
 
-test "so does a plan with files among the folders" (world: World, chosen: List<Pick>) {
+test "a plan with files among the folders matches the model, and each row agrees with free" (
+  world: World,
+  chosen: List<Pick>,
+) {
   world.build()
   world.expect_rows(world.paths(chosen))
 }
@@ -224,7 +230,7 @@ test "a plan for a size matches the model" (world: World, chosen: FewPlaces, siz
   }
 }
 
-test "so it does for every three folders, and each size that some of them free" {
+test "a plan matches the model for every three folders, and each size that some of them free" {
   world = linked_world()
   world.build()
   folders = world.folder_paths(Place.all)
@@ -242,7 +248,10 @@ test "so it does for every three folders, and each size that some of them free" 
 
 type FewPicks = List<Pick> where it.size <= 8
 
-test "so it does with files among the folders" (world: World, chosen: FewPicks) {
+test "a plan for a size, with files among the folders, matches the model" (
+  world: World,
+  chosen: FewPicks,
+) {
   world.build()
   paths = world.paths(chosen)
   for start in 0..paths.size {
@@ -253,7 +262,7 @@ test "so it does with files among the folders" (world: World, chosen: FewPicks) 
   }
 }
 
-test "and for every three among a file's two links and the folders around them" {
+test "a plan matches the model for every three among some links and the folders around them" {
   world = linked_world()
   world.build()
   paths: [Text] = ["t/a/x/file0-0", "t/a/y/file0-1", "t/ab/file2-0", "t/a/x", "t/a/y", "t/a"]
@@ -354,7 +363,7 @@ test "whichever call fails, a forecast is right or is marked, and never promises
   expect marked_runs >= 10
 }
 
-test "so it is with named files, before and after their folders" {
+test "whichever call fails, a forecast for files and their folders is right or is marked" {
   world = linked_world()
   world.build()
   Fs.write_file("/proc/self/mountinfo", "1 1 8:1 / / rw\n")

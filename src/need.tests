@@ -30,13 +30,13 @@ test "the largest size is 1000000T" {
   expect parse(too_large) is none
 }
 
-test "zero and every other form are refused" {
+test "zero is refused, and so is anything but a plain decimal number" {
   expect parse(each("0", "0.0", "00K", "0.000TiB")) is none
   expect parse(each("", "K", ".", ".5", "5.", "5.K", "1.2.3", "1..2", "1,5", "1_000")) is none
   expect parse(each("-1", "+1", "1.-5", "1e3", "0x10", " 1", "1 ", "1 K", "1K\n", "１")) is none
 }
 
-test "so is every other unit" {
+test "any unit but K, M, G and T, with or without iB, is refused" {
   expect parse(each("10GB", "1B", "1Ki", "1iB", "1P", "1KK", "1K5", "1\u{212a}")) is none
 }
 

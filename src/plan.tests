@@ -41,7 +41,7 @@ test "each named link goes with its own folder, though they're one file" {
   expect found.is_complete
 }
 
-test "every folder is checked before any is walked" {
+test "every path is examined before any is walked" {
   make_file(512, ["a/f"])
   file_details.make_symlink("a", "alias")
   expect plan(["a", "alias"], 1) fails io.Error { reason: :link, .. }

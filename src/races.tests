@@ -59,18 +59,21 @@ fn expect_not_freed_during(changes: [(Delay, Change)]) {
   )
 }
 
-test "nor do changes by another task" (delay: Delay, changes: List<(Delay, Change)>) {
+test "no changes by another task free a file that's kept" (
+  delay: Delay,
+  changes: List<(Delay, Change)>,
+) {
   build(delay)
   expect_not_freed_during(changes)
 }
 
-test "nor does a move while the walk waits for the tick to end" {
+test "a move while the walk waits for the tick to end doesn't free a file that's kept" {
   build(each(0..10))
   expect_not_freed_during([(each(0..4), :move(:a, :b))])
 }
 
 // A survey's row has only some of a walk's steps, so it can't rely on what the walk saw earlier.
-test "nor do changes after the walker has waited for the file elsewhere" (
+test "no changes free a kept file after the walker has waited for it elsewhere" (
   delay: Delay,
   changes: List<Change>,
 ) {

@@ -42,7 +42,7 @@ test "a link that's renamed ahead of the walk isn't taken for the file's other l
   expect selection.changed_files() == ["a/f"] and kept_files(selection).is_empty()
 }
 
-test "a link that's renamed within one tick of the disk's clock isn't taken for another either" {
+test "a link that's renamed within one tick of the disk's clock isn't taken for the other link" {
   make_file(1024, ["outside/f"])
   io.make_folders("a/later")
   file_details.make_hard_link("outside/f", "a/new")

@@ -19,7 +19,7 @@ test "a direct path is left as it is" {
   expect spelled(path) == path.display()
 }
 
-test "any other is real, and from the root unless it's below the working folder" {
+test "an indirect path is made real, and is from the root unless it's below the working folder" {
   build()
   spellings: [(Path, Str)] = [
     ("alias/b/f", "a/b/f"),

@@ -26,7 +26,7 @@ test "every path to one name has the same slot, and each other link has its own"
   expect named("a/F").slot != named("a/f").slot and named("b/f").slot != named("a/f").slot
 }
 
-test "on a disk that ignores case, so do slots" {
+test "on a disk that ignores case, two spellings of one name have the same slot" {
   Fs.ignores_case = true
   make_file(1, ["a/f", "a/g"])
   expect named("A/F").slot == named("a/f").slot and named("a/G").slot != named("a/f").slot
@@ -39,7 +39,7 @@ test "a file has the same slot without /proc" {
   expect named("a/f").slot == usual
 }
 
-test "nor is it refused if the system can't say whether I may read it" {
+test "a file isn't refused if the system can't say whether I may read it" {
   make_file(1, ["a/f"])
   FileInfo.check_access.answer_next(:unsupported)
   expect examine("a/f") is :file(_)

@@ -114,7 +114,7 @@ test "a folder is marked, or the walk enters all its subfolders" (
   _ = expect_none_missed(files_before, changes)
 }
 
-test "so it is after any one change at the bottom of a long chain" {
+test "after any one change above a long chain, a folder is marked or no subfolder is missed" {
   build(has_chain: true)
   place = each(Place.all)
   change: Change =
@@ -131,7 +131,7 @@ test "files that vanish mark nothing" (
   expect expect_none_missed(files_before, gone.map(place => Change.remove_file(place))) == 0
 }
 
-test "nor does one that vanishes above a long chain" {
+test "a file that vanishes above a long chain marks nothing" {
   build(has_chain: true)
   expect expect_none_missed(files_before: 2, [:remove_file(each(Place.all))]) == 0
 }

@@ -316,7 +316,7 @@ test "a named file that's a mount point is left out, with one warning" {
   expect steps == ["", "t( )", ""] and mounts_left_out(walker) == ["t/hosts"]
 }
 
-test "nor is it counted if that can't be told" {
+test "a named file isn't counted if there's no telling whether it's a mount point" {
   make_file(1, ["f"])
   Fs.write_file("/proc/self/mountinfo", "2 1 8:1 /x /elsewhere rw\n")
   FileInfo.real_path_of.answer_next(:failed(:other))

@@ -4,7 +4,8 @@ import server/scenarios { run_command }
 import ./expected { refusal }
 import ./machine { make, move_folder_ahead, results_with_change, with_tree }
 
-test "if I named both, the first that's found to have changed is refused" with scenarios {
+test "if one named folder takes another's name, the first that's found to have changed is refused"
+    with scenarios {
   with_tree(:busy, () => {
     unchanged = run_command("free -b t/a t/b -s u")
     expect results_with_change("free -b t/a t/b -s u", move_folder_ahead) == [
@@ -96,7 +97,7 @@ test "whenever a name changes hands, the answer is true before or after, or that
   })
 }
 
-test "so it is at every moment, for a folder and for a link that another one replaces"
+test "at whatever moment a named folder or link is replaced, the plan is true or is refused"
     with scenarios {
   with_tree(:generations, () => {
     (path, successor) =

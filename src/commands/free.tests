@@ -101,7 +101,7 @@ test "free refuses a path that isn't there, and needs at least one" with scenari
   })
 }
 
-test "free refuses a link, a pipe, a file that I may not read, and a slash after one"
+test "free refuses a symbolic link, a pipe, a file that I may not read, and a slash after a file"
     with scenarios {
   with_tree(:loose_files, () => {
     expect run_command("free f latest")
@@ -162,7 +162,8 @@ test "a folder that takes another's name is never counted twice" with scenarios 
   })
 }
 
-test "so does free, and it marks both totals" with scenarios {
+test "free names a folder that's renamed before the walk reaches it, and marks both totals"
+    with scenarios {
   with_empty_disk(() => {
     [whole, noticed] = results_with_change("free -b t", :rename("t/z", "t/y"), :pair_of_folders)
       else panic("the folder is either counted or missed")

@@ -222,7 +222,8 @@ test "plan counts the devices of named files, and never removes one that's mount
   })
 }
 
-test "plan refuses what free does" with scenarios {
+test "plan refuses a missing path and a slash after a file, and needs at least one path"
+    with scenarios {
   with_tree(:for_plans, () => {
     expect run_command("plan t gone") == refusal("gone: no such file or folder")
     expect run_command("plan t x/f/") == refusal("x/f/: it isn't a folder")
