@@ -2,6 +2,7 @@
 // 32,768 bytes of path.
 import io
 import system { FakeDisk }
+import ./disks { folder_bytes }
 import ./removal
 import ./report { problem_text }
 import ./survey
@@ -63,7 +64,7 @@ fn first_too_deep(names: [Name]) -> Int? {
 fn expected_totals(levels: Int, cut: Int?, level: Int) -> Totals {
   folders = (cut else levels) + 1 - level
   files = (cut else levels + 1) - max(level, 128)
-  Totals { private: 4096 * folders + 512 * files, is_complete: cut is none }
+  Totals { private: folder_bytes * folders + 512 * files, is_complete: cut is none }
 }
 
 test "every folder counts up to the first that's too deep, and nothing in that does" (

@@ -1,5 +1,5 @@
 import system { FakeDisk }
-import ./disks { make_file }
+import ./disks { list_next, make_file }
 
 with Fs, Disk, FileInfo, FileControl = FakeDisk.new()
 
@@ -8,9 +8,7 @@ test "of two folders that are listed under one name, the first is the one to be 
   for name in ["t/a/f", "moved/f"] { make_file(1, [name]) }
   first = file_details.metadata("moved", follow: false) else panic("it was just made")
   folder = io.Folder.open_to_read("t")
-  entry = unix.Entry { name: copy "a".bytes, kind: :folder }
-  FileInfo.read_names.answer_next(:ok([entry, entry]))
-  FileInfo.read_names.answer_next(:ok([]))
+  list_next([("a", :folder), ("a", :folder)])
   FileInfo.stat.answer_next(:ok(first))
-  expect list(folder) == [Entry { name: entry.name, listed: :folder(id_of(first)) }]
+  expect list(folder) == [Entry { name: copy "a".bytes, listed: :folder(id_of(first)) }]
 }

@@ -1,6 +1,10 @@
-// Builds trees on a fake disk, which allocates 512-byte blocks, and 4,096 bytes for a folder.
+// Builds trees on a fake disk, which allocates files in 512-byte blocks.
 import file_details
 import io
+import system { FileKind }
+import unix { Entry, FileInfo }
+
+pub const folder_bytes = 4096  // what the fake disk allocates for a folder
 
 pub fn at(name: Str) -> Path {
   here: Path = "."
@@ -20,4 +24,11 @@ pub fn make_file(bytes: Size, names: [Str]) {
 
 pub fn device_of(path: Path) -> Int {
   file_details.metadata(path, follow: false)?.device else panic("the test made this path")
+}
+
+// Makes this the next listing, whatever is on the disk.
+pub fn list_next(entries: [(Str, FileKind)]) {
+  listing = entries.map(((name, kind)) => Entry { name: copy name.bytes, kind })
+  FileInfo.read_names.answer_next(:ok(listing))
+  FileInfo.read_names.answer_next(:ok([]))
 }

@@ -2,7 +2,7 @@
 import file_details
 import io
 import system { FakeDisk }
-import ./disks { at, make_file }
+import ./disks { at, folder_bytes, make_file }
 import ./removal
 import ./skipped { Problem }
 import ./survey
@@ -47,7 +47,7 @@ test "what's mounted never changes a total, whether or not it can be examined" {
   if each(false, true) { Fs.denied = [points[each(0..points.size)]] }
 
   // These are "." and the folders down to the first mount point. /proc is outside them.
-  expected = Totals { private: 4096 * (first.count("/") + 1) }
+  expected = Totals { private: folder_bytes * (first.count("/") + 1) }
   found = survey.survey(".")
   expect found.rows[0].totals == expected and found.warnings.mounts_left_out == ["./{first}"]
   expect removal.forecast(["."], []).totals == expected

@@ -3,7 +3,7 @@
 import file_details
 import io
 import system { FakeDisk }
-import ./disks { at, make_file }
+import ./disks { at, folder_bytes, make_file }
 import ./need { Need }
 import ./plan
 import ./removal
@@ -11,8 +11,6 @@ import ./survey
 import ./tally { Totals }
 
 with Fs, Disk, FileInfo, FileControl = FakeDisk.new()
-
-const folder_bytes = 4096
 
 table Place | path: Str {
   top       | "t"

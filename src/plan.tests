@@ -2,12 +2,10 @@ import file_details
 import io
 import system { FakeDisk }
 import tasks
-import ./disks { at, make_file }
+import ./disks { at, folder_bytes, make_file }
 import ./skipped { Problem }
 
 with Fs, Disk, FileInfo, FileControl = FakeDisk.new()
-
-const folder_bytes = 4096
 
 fn listings_for(folders: [Path], needed: Need?) -> Int {
   before = FileInfo.read_names.calls.size

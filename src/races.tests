@@ -5,7 +5,7 @@ import io
 import sim
 import system { FakeDisk }
 import tasks
-import ./disks { at, make_file }
+import ./disks { at, folder_bytes, make_file }
 import ./survey
 import ./tally { Tally, Totals }
 import ./walk { Walker }
@@ -133,10 +133,10 @@ test "a busy file is shared in every row, and marks those that met it twice" {
     found = survey.survey("t")
     expect found.changed_files == 1
     expect found.rows.map(row => row.totals) == [
-      Totals { private: 16_384, shared: 512, is_complete: false },
-      Totals { private: 4096, shared: 512 },
-      Totals { private: 4096, shared: 512 },
-      Totals { private: 4096, shared: 512, is_complete: false },
+      Totals { private: 4 * folder_bytes, shared: 512, is_complete: false },
+      Totals { private: folder_bytes, shared: 512 },
+      Totals { private: folder_bytes, shared: 512 },
+      Totals { private: folder_bytes, shared: 512, is_complete: false },
     ]
   })
 }

@@ -1,27 +1,24 @@
 import file_details
 import io
 import system { FakeDisk }
-import unix { Entry }
-import ./disks { make_file }
+import ./disks { folder_bytes, list_next, make_file }
 
 with Fs, Disk, FileInfo, FileControl = FakeDisk.new()
-
-const folder = 4096
 
 test "two folders together free what neither would alone" {
   make_file(1024, ["a/f", "b/f"])
   alone = forecast(["a"], [])
-  expect alone.totals == Totals { private: folder, shared: 1024 }
+  expect alone.totals == Totals { private: folder_bytes, shared: 1024 }
   expect alone.kept == [KeptFile { path: "a/f", bytes: 1024, unfound_links: 1 }]
 
   together = forecast(["a", "b"], [])
-  expect together.totals == Totals { private: 2 * folder + 1024 } and together.kept.is_empty()
+  expect together.totals == Totals { private: 2 * folder_bytes + 1024 } and together.kept.is_empty()
 }
 
 test "selecting a folder twice doesn't make its link count as two" {
   make_file(1024, ["a/sub/f", "b/f"])
   file_details.make_symlink("a", "alias")
-  expected = Totals { private: 2 * folder, shared: 1024 }
+  expected = Totals { private: 2 * folder_bytes, shared: 1024 }
   expect forecast(["a", "a"], []).totals == expected
   expect forecast(["a", "a/sub"], []).totals == expected
   expect forecast(["a/sub", "a/"], []).totals == expected
@@ -32,7 +29,7 @@ test "an unreadable folder makes the total incomplete, and its links don't count
   make_file(1024, ["a/f", "a/closed/f"])
   file_details.chmod("a/closed", 0)
   result = forecast(["a"], [])
-  expect result.totals == Totals { private: 2 * folder, shared: 1024, is_complete: false }
+  expect result.totals == Totals { private: 2 * folder_bytes, shared: 1024, is_complete: false }
   expect result.warnings.problems == [Problem { path: "a/closed", reason: :failed(:denied) }]
 }
 
@@ -50,7 +47,7 @@ test "naming a file twice, or with its folder, doesn't make its link count as tw
   file_details.make_symlink("a", "alias")
   expect forecast(["a/f", "a/f", "alias/f", "b/../a/f"], []).totals == Totals { shared: 1024 }
   expect forecast(each(["a", "alias/f"], ["alias/f", "a"]), []).totals
-    == Totals { private: folder, shared: 1024 }
+    == Totals { private: folder_bytes, shared: 1024 }
 }
 
 test "the search names a named file's other links in its own folder, and never the file itself" {
@@ -69,10 +66,8 @@ test "no folder is listed for a named file, unless there's a link to search for"
 // A name that's replaced while its folder is being listed may be given both early and late.
 test "a name that's listed twice isn't taken for the file's other link" {
   make_file(1024, ["a/f", "outside/f"])
-  entry = Entry { name: copy "f".bytes, kind: :file }
-  FileInfo.read_names.answer_next(:ok([entry, entry]))
-  FileInfo.read_names.answer_next(:ok([]))
-  expect forecast(["a"], []).totals == Totals { private: folder, shared: 1024 }
+  list_next([("f", :file), ("f", :file)])
+  expect forecast(["a"], []).totals == Totals { private: folder_bytes, shared: 1024 }
 }
 
 test "the other links are named, for the largest file first" {
@@ -98,7 +93,7 @@ test "what the search can't read matters only if a link is missing, and never to
   expect forecast(["t/old"], ["gone", "t"]).search_problems.is_empty()
 
   result = forecast(["t/older"], ["t", "gone"])
-  expect result.totals == Totals { private: folder, shared: 512 }
+  expect result.totals == Totals { private: folder_bytes, shared: 512 }
     and result.warnings.problems.is_empty()
   expect result.search_problems == [
     Problem { path: "t/closed", reason: :failed(:denied) },
@@ -126,16 +121,10 @@ test "a folder that vanishes ahead of the search matters only if a link is missi
   make_file(512, ["old/f", "new/f"])
   io.make_folders("t")
   searched: List<Path> = each(["t"], ["t", "new"])
-  for entry in [
-    Entry { name: copy "f".bytes, kind: :file },
-    Entry { name: copy "z".bytes, kind: :folder },
-  ] {
-    FileInfo.read_names.answer_next(:ok([entry]))
-    FileInfo.read_names.answer_next(:ok([]))
-  }
-
+  list_next([("f", :file)])    // in old
+  list_next([("z", :folder)])  // in t
   result = forecast(["old"], searched)
-  expect result.totals == Totals { private: folder, shared: 512 }
+  expect result.totals == Totals { private: folder_bytes, shared: 512 }
     and result.warnings.problems.is_empty()
   expect result.search_problems
     == if searched.size == 1 { [Problem { path: "t/z", reason: :failed(:missing) }] } else { [] }

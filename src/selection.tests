@@ -2,7 +2,7 @@ import file_details
 import io
 import system { FakeDisk, FileTime }
 import tasks
-import ./disks { make_file }
+import ./disks { folder_bytes, make_file }
 import ./links { Link, Status }
 import ./search { kept_files }
 import ./tally { Totals }
@@ -10,8 +10,6 @@ import ./target { examine }
 import ./walk { Walker }
 
 with Fs, Disk, FileInfo, FileControl = FakeDisk.new()
-
-const folder = 4096
 
 test "a named file that's renamed within one tick of the disk's clock isn't taken for two links" {
   make_file(1024, ["outside/f", "a/g"])
@@ -38,7 +36,8 @@ test "a link that's renamed ahead of the walk isn't taken for the file's other l
     }
   })
 
-  expect selection.tally.totals == Totals { private: 2 * folder, shared: 1024, is_complete: false }
+  expect selection.tally.totals
+    == Totals { private: 2 * folder_bytes, shared: 1024, is_complete: false }
   expect selection.changed_files() == ["a/f"] and kept_files(selection).is_empty()
 }
 
@@ -56,13 +55,14 @@ test "a link that's renamed within one tick of the disk's clock isn't taken for 
     }
   })
 
-  expect selection.tally.totals == Totals { private: 2 * folder, shared: 1024, is_complete: false }
+  expect selection.tally.totals
+    == Totals { private: 2 * folder_bytes, shared: 1024, is_complete: false }
 }
 
 test "a new folder that reuses the inode of a removed file is reported as changed" {
   file = FileId { device: 1, inode: 7 }
   status = Status { bytes: 512, link_count: 1, changed: FileTime.from_seconds(0) }
-  later = Status { bytes: folder, link_count: 1, changed: FileTime.from_seconds(1) }
+  later = Status { bytes: folder_bytes, link_count: 1, changed: FileTime.from_seconds(1) }
   var selection = Selection {}
   selection.take_step(:file(Trail.top("a/f"), Link { file, status }))
   selection.take_step(:enter(Trail.top("a/later/new"), Link { file, status: later }))

@@ -1,11 +1,9 @@
 import file_details
 import system { FakeDisk, FileTime }
-import ./disks { make_file }
+import ./disks { folder_bytes, make_file }
 import ./links { FileId, Link, Status }
 
 with Fs, Disk, FileInfo, FileControl = FakeDisk.new()
-
-const folder = 4096
 
 fn row(path: Str, private: Int, shared: Int = 0, is_complete: Bool = true) -> Row {
   Row { path, totals: Totals { private, shared, is_complete } }
@@ -15,11 +13,11 @@ test "a file is private to the nearest folder that has all its links, and those 
   make_file(512, ["t/a/x/one", "t/a/y/one", "t/a/y/again"])
   make_file(1024, ["t/b/two", "elsewhere/two"])
   expect survey("t").rows == [
-    row("t", 5 * folder + 512, shared: 1024),
-    row("t/a", 3 * folder + 512),
-    row("t/a/x", folder, shared: 512),
-    row("t/a/y", folder, shared: 512),
-    row("t/b", folder, shared: 1024),
+    row("t", 5 * folder_bytes + 512, shared: 1024),
+    row("t/a", 3 * folder_bytes + 512),
+    row("t/a/x", folder_bytes, shared: 512),
+    row("t/a/y", folder_bytes, shared: 512),
+    row("t/b", folder_bytes, shared: 1024),
   ]
 }
 
@@ -35,10 +33,10 @@ test "an unreadable folder marks every total that includes it, and no other" {
   make_file(512, ["t/b/f"])
   file_details.chmod("t/a/closed", 0)
   expect survey("t").rows == [
-    row("t", 4 * folder + 512, is_complete: false),
-    row("t/a", 2 * folder, is_complete: false),
-    row("t/a/closed", folder, is_complete: false),
-    row("t/b", folder + 512),
+    row("t", 4 * folder_bytes + 512, is_complete: false),
+    row("t/a", 2 * folder_bytes, is_complete: false),
+    row("t/a/closed", folder_bytes, is_complete: false),
+    row("t/b", folder_bytes + 512),
   ]
 }
 
@@ -52,7 +50,7 @@ test "a limit on depth hides rows, and changes no total" {
 
 // Spelling each of these paths would take 300 GB.
 test "a path that gets no row costs only its last name" {
-  status = Status { bytes: folder, link_count: 1, changed: FileTime.from_seconds(0) }
+  status = Status { bytes: folder_bytes, link_count: 1, changed: FileTime.from_seconds(0) }
   var builder = Builder { max_depth: 0 }, path = Trail.top("t")
   for inode in 0..50_000 {
     builder.take_step(:enter(path, Link { file: FileId { device: 1, inode }, status }))
@@ -60,5 +58,5 @@ test "a path that gets no row costs only its last name" {
   }
 
   for _ in 0..50_000 { builder.take_step(:leave) }
-  expect builder.rows_in_order() == [row("t", 50_000 * folder)]
+  expect builder.rows_in_order() == [row("t", 50_000 * folder_bytes)]
 }

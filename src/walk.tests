@@ -1,7 +1,7 @@
 import system { FakeDisk }
 import tasks
 import unix { FileIdentity }
-import ./disks { at, device_of, make_file }
+import ./disks { at, device_of, list_next, make_file }
 import ./skipped { Problem }
 import ./target { examine }
 import ./warnings { mounts_left_out }
@@ -123,13 +123,6 @@ test "a listed folder that has gone is named and isn't entered, whatever has tak
 
   expect steps.join(" ") == "t( t/a=512x1 ? t/c=512x1 )"
   expect walker.skipped.problems == [Problem { path: "t/b", reason: :failed(reason) }]
-}
-
-// Makes this the next listing, though the disk may have changed since.
-fn list_next(entries: [(Str, system.FileKind)]) {
-  listing = entries.map(((name, kind)) => unix.Entry { name: copy name.bytes, kind })
-  FileInfo.read_names.answer_next(:ok(listing))
-  FileInfo.read_names.answer_next(:ok([]))
 }
 
 test "a folder that a file has replaced is marked, even if both were listed" {
