@@ -46,6 +46,13 @@ test "free takes files among the folders, and the folder that they're in stays" 
   })
 }
 
+test "free counts overlapping paths once, and needs no search if nothing is kept" with scenarios {
+  with_tree(:nested, () => {
+    expect run_command("free a/sub a/f a ./a/f b/../a/ --search gone")
+      == CommandResult { stdout: "Would be freed: 20.0 KiB\nWould be kept:  0 B\n" }
+  })
+}
+
 test "free lists a named file that would be kept, in my spelling" with scenarios {
   with_tree(:loose_files, () => {
     (arguments, freed, name) =

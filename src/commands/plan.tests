@@ -1,6 +1,6 @@
 // Runs `plan` on a simulated machine: its rows, its choice for --need, devices, and refusals.
 import server/scenarios { CommandResult, run_command }
-import ./expected { refusal }
+import ./expected { plan_table, refusal }
 import ./machine {
   add_link_ahead, make, move_link_ahead, results_with_change, with_empty_disk, with_tree,
 }
@@ -52,6 +52,20 @@ test "plan gives a file a row, as it does a folder" with scenarios {
 
       """
     expect run_command("plan --bytes mon/v tue") == CommandResult { stdout: linked }
+  })
+}
+
+test "plan adds nothing for a file that's named again, or after its folder" with scenarios {
+  with_tree(:nested, () => {
+    stdout = plan_table([
+      (4096, 4096, 0, "a/f"),
+      (0, 4096, 0, "./a/f"),
+      (16_384, 20_480, 0, "a"),
+      (0, 20_480, 0, "a/g"),
+      (8192, 28_672, 0, "b"),
+    ])
+
+    expect run_command("plan -b a/f ./a/f a a/g b") == CommandResult { stdout }
   })
 }
 
@@ -153,6 +167,27 @@ test "plan drops a folder that's inside one that stays, and counts it there" wit
   })
 }
 
+test "plan drops a file for the folder that it's in" with scenarios {
+  with_tree(:nested, () => {
+    stdout = """
+            ADDS       FREED        KEPT  FOLDER
+         8.0 KiB     8.0 KiB         0 B  b
+        20.0 KiB    28.0 KiB         0 B  a
+
+      Remove: b a
+
+      """
+    expect run_command("plan a/f b a/sub a --need 21K") == CommandResult { stdout }
+  })
+}
+
+test "plan takes the largest size, and says exactly how far short it falls" with scenarios {
+  with_tree(:nested, () => {
+    stdout = plan_table([(8192, 8192, 0, "b")]) + "\nNot enough: short by 1099511627775991808\n"
+    expect run_command("plan -b b --need 1000000T") == CommandResult { exit_code: 4, stdout }
+  })
+}
+
 test "plan says how far short all the folders fall" with scenarios {
   with_tree(:for_plans, () => {
     stdout = """
@@ -234,7 +269,7 @@ test "plan refuses a missing path and a slash after a file, and needs at least o
 
 test "plan refuses a wrong size, and names it" with scenarios {
   with_tree(:for_plans, () => {
-    size = each("10GB", "0", "1000001T", "-1", "-K", "''", "'1 K'")
+    size = each("10GB", "0", "0.0K", "1000001T", "-1", "-K", "''", "'1 K'")
     rule = "a size such as 4096, 500M or 1.5GiB, above zero and at most 1000000T"
     expect run_command("plan t --need {size}") == refusal("--need {size}: expected {rule}")
   })

@@ -22,6 +22,38 @@ test "survey shows each folder" with scenarios {
   })
 }
 
+test "survey puts the most private space first, and ties in the order of their names"
+    with scenarios {
+  with_tree(:ranked, () => {
+    stdout = """
+         PRIVATE      SHARED       TOTAL  FOLDER
+        60.0 KiB         0 B    60.0 KiB  t
+        24.0 KiB         0 B    24.0 KiB  t/b
+        12.0 KiB         0 B    12.0 KiB  t/b/y
+         8.0 KiB         0 B     8.0 KiB  t/b/x
+         8.0 KiB         0 B     8.0 KiB  t/B
+         8.0 KiB         0 B     8.0 KiB  t/a
+         8.0 KiB         0 B     8.0 KiB  t/c
+         4.0 KiB         0 B     4.0 KiB  t/e
+
+      """
+    expect run_command("survey t") == CommandResult { stdout }
+  })
+}
+
+test "survey quotes the paths that a shell would need quoted" with scenarios {
+  with_tree(:quoted_names, () => {
+    stdout = survey_table([
+      (28_672, 0, 28_672, "t/"),
+      (12_288, 0, 12_288, "'t/my files'"),
+      (8192, 0, 8192, `$'t/a\tb'`),
+      (4096, 0, 4096, "'t/$x'"),
+    ])
+
+    expect run_command("survey -b -d 1 t/") == CommandResult { stdout }
+  })
+}
+
 test "survey marks the totals that include an unreadable folder" with scenarios {
   with_tree(:backups, () => {
     make(:close("backups/tue"))
@@ -43,6 +75,13 @@ test "survey refuses what isn't a folder, and a negative depth" with scenarios {
     expect run_command("survey gone") == refusal("gone: no such file or folder")
     expect run_command("survey backups/mon/log") == refusal("backups/mon/log: it isn't a folder")
     expect run_command("survey --depth=-1").exit_code == 2
+  })
+}
+
+test "survey says that it's the depth that's wrong" with scenarios {
+  with_tree(:ranked, () => {
+    result = run_command("survey t --depth=-1")
+    expect result.exit_code == 2 and result.stdout == "" and result.stderr.contains("depth")
   })
 }
 

@@ -14,6 +14,9 @@ pub type Tree =
   | loose_files
   | awkward_names
   | generations
+  | ranked
+  | quoted_names
+  | nested
 
 pub fn Tree.build(self) {
   match self {
@@ -26,7 +29,15 @@ pub fn Tree.build(self) {
     :loose_files => make_loose_files()
     :awkward_names => make_awkward_names()
     :generations => make_generations()
+    :ranked => make_ranked_tree()
+    :quoted_names => make_quoted_names()
+    :nested => make_short_files(["a/f", "a/g", "a/sub/f", "b/f"])
   }
+}
+
+// Each is a file of its own, and takes 4,096 bytes, as a short one does on most disks.
+fn make_short_files(names: [Str]) {
+  for name in names { make_file(4096, [name]) }
 }
 
 // Three backups, which have most of their data in common.
@@ -60,21 +71,18 @@ fn make_deep_trees() {
   make_file(4096, ["t/a/f"])
 }
 
-// The trees of the plan's examples. Each short file takes 4,096 bytes.
+// The trees of the plan's examples.
 fn make_plan_trees() {
   make_file(40_960, ["mon/v", "tue/v", "wed/v"])
   make_file(20_480, ["mon/db", "tue/db"])
-  for name in ["x/f", "t/a/f", "t/b/f", "u/f", "u/g", "a/f", "b/f", "b/g", "e/f"] {
-    make_file(4096, [name])
-  }
-
+  make_short_files(["x/f", "t/a/f", "t/b/f", "u/f", "u/g", "a/f", "b/f", "b/g", "e/f"])
   for number in 0..6 { make_file(4096, ["c d/f{number}"]) }
 }
 
 // Some single files to name, and some things that can't be named.
 fn make_loose_files() {
   make_file(40_960, ["mon/v", "tue/v"])
-  for name in ["a/f", "a/g", "b/f", "f", "secret"] { make_file(4096, [name]) }
+  make_short_files(["a/f", "a/g", "b/f", "f", "secret"])
   make_file(0, ["a/empty"])
   make_file(8192, ["c d.tar"])
   file_details.make_symlink("f", "latest")
@@ -85,8 +93,8 @@ fn make_loose_files() {
 // Names that `rm` would misread, or wouldn't get to in turn.
 fn make_awkward_names() {
   names = ["a/f", "b/-g", "c/f", "c/sub/f", "c d/f", "keep", "old/f", "..old/f", "v1."]
-  for name in names { make_file(4096, [name]) }
-  for name in ["-f", "-d/f", "-x", "-y z"] { make_file(4096, [name]) }
+  make_short_files(names)
+  make_short_files(["-f", "-d/f", "-x", "-y z"])
   make_file(40_960, ["mon/img", "store/img"])
   file_details.make_symlink("../store", "mon/store")
 }
@@ -99,4 +107,16 @@ fn make_generations() {
   make_file(8192, ["img"])
   make_file(16_384, ["img.1"])
   make_file(32_768, ["last/z/marker"])
+}
+
+// Three of t's subfolders are tied for private space.
+fn make_ranked_tree() {
+  make_short_files(["t/a/f", "t/b/x/f", "t/b/y/f", "t/b/y/g", "t/c/f", "t/B/f", "t/top"])
+  make_file(0, ["t/e/empty"])
+}
+
+// Names that a shell would need quoted.
+fn make_quoted_names() {
+  make_short_files(["t/a\tb/f", "t/my files/sub/f"])
+  make_file(0, ["t/$x/empty"])
 }
