@@ -1,18 +1,15 @@
 #!/usr/bin/env python3
 """Appends to a file every 10 ms while each command goes through its 5,000 links."""
 import os
-import subprocess
 import threading
 import time
 
-PROGRAM = os.environ["PROGRAM"]
+from helpers import run, write_file
 
 for folder in ["old", "t", "z"]:
     os.mkdir(folder)
 for name in ["old/v", "t/0"]:
-    with open(name, "wb") as file:
-        file.write(b"x")
-        os.fsync(file.fileno())
+    write_file(name, b"x")
 os.link("old/v", "z/v")
 for number in range(1, 5000):
     os.link("t/0", f"t/{number}")
@@ -25,19 +22,19 @@ def append():
             time.sleep(0.01)
 
 
-def run(*arguments):
+def expect_quick(*arguments):
     """The exact answers depend on when the writer gets to run, so src/races.tests has those."""
-    done = subprocess.run([PROGRAM, *arguments], capture_output=True, text=True, timeout=2)
-    assert done.returncode == int("changed during the walk" in done.stderr), done
-    assert done.returncode == int("incomplete" in done.stdout), done
-    return done
+    result = run(*arguments, code=None, timeout=2)
+    assert result.code == int("changed during the walk" in result.err), result
+    assert result.code == int("incomplete" in result.out), result
+    return result
 
 
-usual = run("free", "old")
-assert usual.stdout.endswith("kept by ./z/v\n") and usual.stderr == ""
+usual = expect_quick("free", "old")
+assert usual.out.endswith("kept by ./z/v\n") and usual.err == ""
 
 threading.Thread(target=append, daemon=True).start()
-run("survey", "t")
-run("plan", "t")
-busy = run("free", "old")
-assert (busy.stdout, busy.stderr) == (usual.stdout, "")
+expect_quick("survey", "t")
+expect_quick("plan", "t")
+busy = expect_quick("free", "old")
+assert (busy.out, busy.err) == (usual.out, "")

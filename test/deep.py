@@ -1,35 +1,18 @@
 #!/usr/bin/env python3
 """Checks the walk's limit of 4,096 levels and 32,768 bytes of path, on a real disk."""
 import os
-import subprocess
-from collections import namedtuple
 
-PROGRAM = os.environ["PROGRAM"]
+from helpers import allocated, remove_deep, run_timed, write_file
+
 LONG_NAME = "n" * 255
 HINT = "wouldfree: some links weren't found. To look in more of the disk, use --search FOLDER\n"
 
-Result = namedtuple("Result", "code out err")
-
-
-def run(command):
-    """Returns the result, with single spaces in its lines, and the resources that it used."""
-    with open("out", "w+") as out, open("err", "w+") as err:
-        child = subprocess.Popen([PROGRAM, *command.split()], stdout=out, stderr=err)
-        _, status, usage = os.wait4(child.pid, 0)
-        out.seek(0)
-        err.seek(0)
-        lines = [" ".join(line.split()) for line in out]
-        return Result(os.waitstatus_to_exitcode(status), lines, err.read()), usage
-
 
 def expect(command, code, out, err=""):
-    result, usage = run(command)
-    assert result == (code, out, err), f"{command}: {result.code} {result.out} {result.err[-200:]}"
-    return usage
-
-
-def allocated(file):
-    return os.stat(file).st_blocks * 512
+    """Returns the processor time that the command took."""
+    result, seconds = run_timed(*command.split(), code=code)
+    assert (result.plain_lines, result.err) == (out, err), (command, result.out, result.err[-200:])
+    return seconds
 
 
 class Chain:
@@ -67,23 +50,21 @@ def check_levels():
     chain.grow_to(4096, "d")
     expect("free --bytes t", 0, freed(chain.size_to(4096)))
 
-    usages = []
+    times = []
     for levels in [4097, 100_000]:
         chain.grow_to(levels, "d")
         report = freed(chain.size_to(4097), " (incomplete)")
-        usages.append(expect("free --bytes t", 1, report, chain.too_deep(4097)))
+        times.append(expect("free --bytes t", 1, report, chain.too_deep(4097)))
 
     # Going to the end would take several hundred times as long.
-    short, long = (usage.ru_utime + usage.ru_stime for usage in usages)
+    short, long = times
     assert long <= 3 * short + 1, f"{long:.2f} s, but {short:.2f} s if just past the limit"
 
 
 def check_bytes():
     chain = Chain("long")
     chain.grow_to(128, LONG_NAME)
-    with open(os.open("f", os.O_CREAT | os.O_WRONLY, dir_fd=chain.bottom), "w") as file:
-        print("x", file=file, flush=True)
-        file_size = allocated(file.fileno())
+    file_size = write_file("f", b"x\n", dir_fd=chain.bottom)
 
     size = chain.size_to(127) + allocated(chain.bottom) + file_size
     expect("survey --bytes --depth 0 long", 0, ["PRIVATE SHARED TOTAL FOLDER", f"{size} 0 {size} long"])
@@ -101,13 +82,11 @@ def check_bytes():
 def check_search():
     os.mkdir("old")
     os.mkdir("new")
-    with open("old/f", "w") as file:
-        print("x", file=file)
+    kept = write_file("old/f", b"x\n")
     os.link("old/f", "new/f")
     chain = Chain("deep")
     chain.grow_to(5000, "d")
 
-    kept = allocated("old/f")
     report = [f"Would be freed: {allocated('old')}", f"Would be kept: {kept}", ""]
     report += ["Other links keep 1 file alive:", f"{kept} old/f"]
     expect("free --bytes old --search deep --search new", 0, report + ["kept by new/f"])
@@ -120,4 +99,4 @@ try:
     check_bytes()
     check_search()
 finally:
-    subprocess.run(["rm", "-rf", "t", "long", "deep"], check=True)
+    remove_deep("t", "long", "deep")

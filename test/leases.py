@@ -3,25 +3,20 @@
 import fcntl
 import os
 import signal
-import subprocess
-import sys
 
-PROGRAM = os.environ["PROGRAM"]
+from helpers import run, skip, write_file
 
 signal.signal(signal.SIGIO, signal.SIG_IGN)  # This is how the kernel asks for a lease back.
 os.mkdir("share")
 os.mkdir("old")
 handles = []
 for name in "abc":
-    handles.append(os.open(f"share/{name}", os.O_RDWR | os.O_CREAT))
-    os.write(handles[-1], os.urandom(8192))
-    os.fsync(handles[-1])
+    write_file(f"share/{name}", os.urandom(8192))
+    handles.append(os.open(f"share/{name}", os.O_RDWR))
     try:
         fcntl.fcntl(handles[-1], fcntl.F_SETLEASE, fcntl.F_WRLCK)
     except OSError as error:
-        with open(os.environ["SKIP_FILE"], "w") as reason:
-            reason.write(f"this disk gives no leases: {error}")
-        sys.exit()
+        skip(f"this disk gives no leases: {error}")
 os.link("share/c", "old/c")
 os.symlink("share", "alias")
 
@@ -36,7 +31,7 @@ for command, code, last_line in [
     ("survey share/a", 2, ""),
 ]:
     # The kernel waits 45 s for a lease that isn't given back.
-    done = subprocess.run([PROGRAM, *command.split()], capture_output=True, text=True, timeout=20)
-    assert done.returncode == code and done.stdout.rstrip().endswith(last_line), done
+    result = run(*command.split(), code=code, timeout=20)
+    assert result.out.rstrip().endswith(last_line), result
     leases = [fcntl.fcntl(handle, fcntl.F_GETLEASE) for handle in handles]
     assert leases == [fcntl.F_WRLCK] * 3, (command, leases)

@@ -6,7 +6,8 @@ import signal
 import subprocess
 import time
 
-PROGRAM = os.environ["PROGRAM"]
+from helpers import PROGRAM, Result, write_file
+
 MIB = 1 << 20
 TOP = os.getcwd()
 
@@ -47,14 +48,12 @@ def stopped_inside(folder, command):
     raise AssertionError(f"{command} never walked {folder}: {printed}")
 
 
-def run(command, change, sizes, big="big"):
-    """Starts from a tree with files of these sizes in MiB. Returns the code, output and errors."""
+def run_with_change(command, change, sizes, big="big"):
+    """Starts from a tree with files of these sizes in MiB."""
     os.mkdir("t")
     for name, size in sizes.items():
         os.makedirs(os.path.dirname(f"t/{name}"), exist_ok=True)
-        with open(f"t/{name}", "wb") as file:
-            file.write(os.urandom(size * MIB))
-            os.fsync(file.fileno())
+        write_file(f"t/{name}", os.urandom(size * MIB))
     os.rename("big", f"t/{big}")
     handle = os.open(f"t/{big}", os.O_RDONLY)
 
@@ -68,11 +67,11 @@ def run(command, change, sizes, big="big"):
     os.rename(os.readlink(f"/proc/self/fd/{handle}"), "big")
     os.close(handle)
     shutil.rmtree("t")
-    return child.returncode, output, errors
+    return Result(child.returncode, output, errors)
 
 
 def expect_refusal(name, *arguments):
-    code, output, errors = run(*arguments)
+    code, output, errors = run_with_change(*arguments)
     is_named = errors.startswith(f"wouldfree: {name}: ")
     assert code == 2 and output == "" and is_named, (arguments, code, output, errors)
 
@@ -92,18 +91,17 @@ expect_refusal("z", "free z big", "rm -r z; ln -s big z", LOOSE)
 
 # A path that the plan drops still matters, but one whose turn never comes doesn't.
 expect_refusal("small", "plan small big z --need 8M", "rm small", {**LOOSE, "small": 1})
-code, output, errors = run("plan big z --need 1", "mv z moved", LOOSE)
+code, output, errors = run_with_change("plan big z --need 1", "mv z moved", LOOSE)
 assert (code, errors) == (0, "") and output.endswith("\nRemove: big\n"), (code, output, errors)
 
 # A named file counts as it is at its turn.
 LINK = "mkdir keep; ln img keep/img"
-code, output, errors = run("free big img", LINK, LOOSE)
-assert (code, errors) == (0, ""), (code, errors)
+result = run_with_change("free big img", LINK, LOOSE)
+assert (result.code, result.err) == (0, ""), result
 kept = ["Would be kept: 8.0 MiB", "", "Other links keep 1 file alive:", "8.0 MiB img"]
-lines = [" ".join(line.split()) for line in output.splitlines()]
-assert lines[1:] == kept + ["kept by ./keep/img"], output
+assert result.plain_lines[1:] == kept + ["kept by ./keep/img"], result
 
-code, output, errors = run("plan big img --need 8M", LINK, LOOSE)
+code, output, errors = run_with_change("plan big img --need 8M", LINK, LOOSE)
 assert (code, errors) == (4, ""), (code, output, errors)
 row = output.splitlines()[2].split()
 assert row[:2] == ["0", "B"] and row[4:] == ["8.0", "MiB", "img"], output

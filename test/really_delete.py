@@ -3,15 +3,8 @@
 import os
 import random
 import shutil
-import subprocess
 
-PROGRAM = os.environ["PROGRAM"]
-
-
-def run(*arguments):
-    done = subprocess.run([PROGRAM, *arguments], capture_output=True, text=True, check=True)
-    assert done.stderr == "", done.stderr
-    return done.stdout.splitlines()
+from helpers import allocated, answer_to, write_file
 
 
 def entries(top):
@@ -19,7 +12,7 @@ def entries(top):
     paths = [top]
     for folder, subfolders, files in os.walk(top):
         paths += [f"{folder}/{name}" for name in subfolders + files]
-    return {path: (os.lstat(path).st_ino, os.lstat(path).st_blocks * 512) for path in paths}
+    return {path: (os.lstat(path).st_ino, allocated(path)) for path in paths}
 
 
 def space(inodes):
@@ -40,11 +33,8 @@ def build(rng):
         elif kind == "symlink":
             os.symlink("x" * rng.choice([5, 200]), path)
         else:
-            with open(path, "wb") as file:
-                file.seek(1 << 30 if kind == "sparse" else 0)
-                file.write(rng.randbytes(rng.randrange(40_000)))
-                file.flush()
-                os.fsync(file.fileno())  # Some file systems count blocks only once they're written.
+            offset = 1 << 30 if kind == "sparse" else 0
+            write_file(path, rng.randbytes(rng.randrange(40_000)), offset)
         files.append(path)
     return folders
 
@@ -57,7 +47,7 @@ def remove(path):
 
 
 def check_survey(folders, before):
-    rows = {row[3]: row[:3] for row in map(str.split, run("survey", "-b", "t")[1:])}
+    rows = {row[3]: row[:3] for row in map(str.split, answer_to("survey", "-b", "t")[1:])}
     assert sorted(rows) == sorted(folders)
     for folder in folders:
         inside = entries(folder)
@@ -68,7 +58,7 @@ def check_survey(folders, before):
 
 
 def check_removal(selection, before):
-    lines = run("free", "-b", "--search", "t", *selection)
+    lines = answer_to("free", "-b", "--search", "t", *selection)
     for folder in selection:
         if os.path.exists(folder):
             remove(folder)
@@ -89,15 +79,15 @@ def freed_by(selection, before):
 
 
 def check_plan(rng, folders, before):
-    rows = [row.split() for row in run("plan", "-b", *folders)[1:]]
+    rows = [row.split() for row in answer_to("plan", "-b", *folders)[1:]]
     assert [int(row[1]) for row in rows] == [
         freed_by(folders[: count + 1], before) for count in range(len(folders))
     ]
 
     need = rng.randint(1, int(rows[-1][1]))
-    lines = run("plan", "-b", "--need", str(need), *folders)
+    lines = answer_to("plan", "-b", "--need", str(need), *folders)
     chosen = lines[-1].split()[1:]
-    assert lines[:-2] == run("plan", "-b", *chosen)
+    assert lines[:-2] == answer_to("plan", "-b", *chosen)
     for folder in chosen:
         assert freed_by([other for other in chosen if other != folder], before) < need, folder
 

@@ -5,7 +5,8 @@ import random
 import shutil
 import subprocess
 
-PROGRAM = os.environ["PROGRAM"]
+from helpers import allocated, answer_to, write_file
+
 TOP = os.path.realpath("t")
 NAMES = ["-f", "-r", "--", "-x y", "a", "b c", "..d", "e.", "~", "*", "it's", "$x", "\n", "\udcff"]
 
@@ -13,7 +14,7 @@ NAMES = ["-f", "-r", "--", "-x y", "a", "b c", "..d", "e.", "~", "*", "it's", "$
 def space():
     """The bytes that are allocated below TOP."""
     paths = [f"{at}/{name}" for at, folders, files in os.walk(TOP) for name in folders + files]
-    return sum({os.lstat(path).st_ino: os.lstat(path).st_blocks * 512 for path in paths}.values())
+    return sum({os.lstat(path).st_ino: allocated(path) for path in paths}.values())
 
 
 def build(rng):
@@ -34,10 +35,7 @@ def build(rng):
             os.link(rng.choice(files), path)
             files.append(path)
         else:
-            with open(path, "wb") as file:
-                file.write(rng.randbytes(rng.randrange(4096, 20_000)))
-                file.flush()
-                os.fsync(file.fileno())
+            write_file(path, rng.randbytes(rng.randrange(4096, 20_000)))
             files.append(path)
     return folders, files, links
 
@@ -57,24 +55,18 @@ def spell(rng, path, here, stops):
     return rng.choice(["/", "//"]).join(parts) + ending
 
 
-def plan(here, *arguments):
-    done = subprocess.run([PROGRAM, "plan", "-b", *arguments], cwd=here, capture_output=True)
-    assert done.returncode == 0 and done.stderr == b"", (arguments, done.stderr)
-    return done.stdout.splitlines()
-
-
 for seed in range(150):
     print("seed", seed)
     rng = random.Random(seed)
     folders, files, links = build(rng)
     here = rng.choice([TOP, rng.choice(folders)])
     named = [spell(rng, path, here, folders + links) for path in rng.sample(folders + files, 6)]
-    most = int(plan(here, "--", *named)[-1].split()[1])
+    most = int(answer_to("plan", "-b", "--", *named, cwd=here)[-1].split()[1])
     if most > 0:
         need = rng.choice([most, rng.randint(1, most)])
-        *_, last_row, _, line = plan(here, "--need", str(need), "--", *named)
+        *_, last_row, _, line = answer_to("plan", "-b", "--need", str(need), "--", *named, cwd=here)
         before = space()
-        command = line.replace(b"Remove:", b"rm -r", 1)
+        command = line.replace("Remove:", "rm -r", 1)
         subprocess.run(["bash", "-c", command], cwd=here, check=True, stdin=subprocess.DEVNULL)
         assert before - space() == int(last_row.split()[1]) >= need, line
     shutil.rmtree(TOP)
