@@ -1,11 +1,11 @@
 #!/usr/bin/env python3
-"""Names random paths by random routes, and gives the Remove line to a real shell and `rm -r`."""
+"""Checks the Remove line on a real disk: how it spells a path, and that `rm -r` can use it."""
 import os
 import random
 import shutil
 import subprocess
 
-from helpers import allocated, answer_to, write_file
+from helpers import allocated, answer_to, run, write_file
 
 TOP = os.path.realpath("t")
 NAMES = ["-f", "-r", "--", "-x y", "a", "b c", "..d", "e.", "~", "*", "it's", "$x", "\n", "\udcff"]
@@ -55,8 +55,8 @@ def spell(rng, path, here, stops):
     return rng.choice(["/", "//"]).join(parts) + ending
 
 
-for seed in range(150):
-    print("seed", seed)
+def check_with_rm(seed):
+    """Names random paths by random routes, and gives the line to a real shell and `rm -r`."""
     rng = random.Random(seed)
     folders, files, links = build(rng)
     here = rng.choice([TOP, rng.choice(folders)])
@@ -70,3 +70,39 @@ for seed in range(150):
         subprocess.run(["bash", "-c", command], cwd=here, check=True, stdin=subprocess.DEVNULL)
         assert before - space() == int(last_row.split()[1]) >= need, line
     shutil.rmtree(TOP)
+
+
+def expect_removed(arguments, removed, **options):
+    result = run("plan", *arguments.split(), **options)
+    assert result.lines[-1] == f"Remove: {removed}", result
+
+
+def check_real_paths():
+    """The line has real paths where it needs them, from the root unless they're below here."""
+    os.mkdir("mon")
+    os.mkdir("store")
+    write_file("mon/img", os.urandom(40_960))
+    os.link("mon/img", "store/img")
+    os.symlink("../store", "mon/store")
+    expect_removed("mon mon/store/img --need 40K", "mon store/img")
+    expect_removed("../store img --need 40K", f"{os.path.realpath('store')} img", cwd="mon")
+    expect_removed(". --need 1", os.path.realpath("mon"), cwd="mon")
+
+
+def check_long_real_path():
+    """One of over 4,096 bytes can't be worked out, which matters only if the line needs it."""
+    name = "0" * 200
+    below = f"/{name}" * 19
+    os.mkdir(name)
+    subprocess.run(["mkdir", "-p", name + below], cwd=name, check=True)
+    os.symlink(name, f"{name}/link")
+    result = run("plan", f"link{below}", "--need", "1", code=2, cwd=name)
+    assert result.out == "" and f"link{below}: " in result.err, result
+    expect_removed(f"{name}{below} --need 1", name + below, code=1, cwd=name)
+
+
+check_real_paths()
+check_long_real_path()
+for seed in range(150):
+    print("seed", seed)
+    check_with_rm(seed)
