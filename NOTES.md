@@ -29,11 +29,12 @@
 - **Mounts.** A mount point is left out of the totals, with a line on standard error and no mark,
   even if it's too deep or can't be examined. That covers bind mounts of files, and folders on
   another device, such as Btrfs subvolumes. A mounted folder counts if I name it too, though a plan
-  that drops it still prints the line. A mounted file never counts, since `rm` can't remove it. The
-  search does go into a mounted folder on the disk of a file that it's looking for, even by way of
-  other disks or the selection, if /proc lists the mount. Without the mount table, only a folder on
-  another device shows as a mount. A table that's damaged, or fails for another reason than that
-  it's missing or may not be read, gets the command refused with exit code 2.
+  that drops it still prints the line. A mounted file never counts, even if I name it, since `rm`
+  can't remove it. The search does go into a mounted folder on the disk of a file that it's looking
+  for, even by way of other disks or the selection, if /proc lists the mount. Without the mount
+  table, only a folder on another device shows as a mount. A table that's damaged, or fails for
+  another reason than that it's missing or may not be read, gets the command refused with exit code
+  2.
 - **Entries that can't be examined.** One is named on standard error, gets no row, and makes totals
   incomplete. So does a listed folder that something else has replaced. A file that vanishes is left
   out quietly, unless the disk lists no kinds and it went before the walk could tell what it was.
